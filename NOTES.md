@@ -1,0 +1,25 @@
+# Notes
+
+## Open questions about the spec
+- **Are openings independent?** The spec gives "daily odds by length" and nothing that links them,
+  so each day and each length is drawn by itself. A storm that opens many trips together would
+  leave more uncovered than is reported.
+- **Is there rest after a trip?** None is added. Somebody who takes a 2-day trip on Monday is back
+  on standby on Wednesday, if the block lasts that long. To allow for rest, lengthen the trip.
+- **What makes a rule or a start "best"?** The fewest expected uncovered trips in the week. A 4-day
+  trip counts the same as a 1-day trip, so the days of uncovered flying are shown beside it.
+
+## Rules that must always hold
+1. Nobody is assigned to overlapping trips.
+2. Nobody is assigned to a trip that outlasts their block.
+3. Expected covered and uncovered trips add up exactly to expected openings.
+4. An assignment rule never uses knowledge of openings on later days.
+5. No trip goes uncovered while somebody who could take it is free.
+6. The odds are exact: no way that the week could go is dropped, and nothing is rounded until it's
+   printed.
+7. No other start for the extra block leaves fewer trips uncovered than the one that's picked.
+
+## Other rules
+- A day's openings are all known that morning. A trip that isn't covered on its day is lost, and
+  doesn't wait for the next.
+- Each block is a separate set of people. Two blocks in a row aren't joined for one long trip.
