@@ -1,0 +1,28 @@
+// The days of the week, and runs of consecutive days.
+
+pub const days_in_week = 7
+
+// A day of the week, from 0 for Monday.
+pub type Day = Int where 0 <= it < days_in_week
+
+// The length of a trip or a block, in days.
+pub type Length = Int where 1 <= it <= 0xffff_ffff
+
+// The days from `first` up to but not including `end`, which may be after the week is over.
+pub data Window { first: Day, end: Int } where first < end
+
+pub fn Window.new(first: Day, length: Length) -> Window { Window { first, end: first + length } }
+
+// Returns true if every day of a trip that leaves on `day` is inside the window.
+pub fn Window.holds(self, day: Day, length: Length) -> Bool {
+  claim result == (@first <= day and day + length - 1 < @end)
+
+  @first <= day and day + length <= @end
+}
+
+// Returns what's left of the window from `day` on. That's none if nothing is left, or if the week
+// is over by then.
+pub fn Window.from_day(self, day: Int) -> Window? {
+  first = try Day.of(max(@first, day))
+  if first < @end { Window { first, end: @end } } else { none }
+}
