@@ -1,0 +1,35 @@
+type Bottom = Int where 1 <= it <= 1000
+
+fn exact(top: Int, bottom: Int) -> Text { Fraction(top, bottom).exact_text() }
+
+test exact {
+  6, 16 => "3/8"
+  10, 5 => "2"
+  0, 7  => "0"
+}
+
+fn two_places(top: Int, bottom: Int) -> Text { decimal_text(Fraction(top, bottom).rounded(2), 2) }
+
+test two_places {
+  0, 1      => "0.00"
+  1, 3      => "0.33"
+  2, 3      => "0.67"
+  1, 200    => "0.01"
+  999, 1000 => "1.00"
+  25, 2     => "12.50"
+}
+
+fn percent(top: Int, bottom: Int) -> Text { Fraction(top, bottom).percent_text() }
+
+test percent {
+  0, 3               => "0.00%"
+  1, 1_000_000       => "<0.01%"
+  1, 3               => "33.33%"
+  999_999, 1_000_000 => ">99.99%"
+  3, 3               => "100.00%"
+}
+
+test "sums and comparisons agree with plain arithmetic" (a: u8, b: Bottom, c: u8, d: Bottom) {
+  expect Fraction(a, b).add(Fraction(c, d)).exact_text() == exact(a * d + c * b, b * d)
+  expect Fraction(a, b).compare(Fraction(c, d)) == (a * d - c * b).sign()
+}
