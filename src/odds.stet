@@ -1,0 +1,74 @@
+// The odds of how many trips of one length open on one day.
+import big { Nat }
+import ./fraction { Fraction, common_factors, whole }
+
+pub spec fn sum_of(weights: [Nat]) -> Int { weights.sum(weight => weight.value()) }
+
+// The chance that `n` trips open is `weights[n] / total`.
+pub type Odds { pub readonly weights: List<Nat>, pub readonly total: Nat }
+  claim sum_of(@weights) == @total.value() and @total.value() > 0
+
+// The chances add up to `sum`, and not to 1.
+pub data WrongTotal { sum: Fraction }
+
+// Takes the chances that no trip opens, that one does, that two do, and so on.
+pub fn Odds.new(chances: [Fraction]) -> Odds {
+  var weights = List<Nat>(), total = whole(1)
+  for chance in chances {
+    (ours, theirs) = common_factors(total, chance.bottom)
+    for edit weight in weights { weight = weight.mul(ours) }
+    weights.push(chance.top.mul(theirs))
+    total = total.mul(ours)
+  }
+
+  sum = add_up(weights)
+  if sum.compare(total) != 0 {
+    fail WrongTotal { sum: Fraction { top: sum, bottom: total } }
+  }
+
+  Odds { weights, total }
+}
+
+pub fn add_up(weights: [Nat]) -> Nat {
+  claim result.value() == sum_of(weights)
+
+  var sum = Nat.zero()
+  for weight in weights { sum = sum.add(weight) }
+  sum
+}
+
+// The expected number of openings, times `total`, if no more than `limit` are counted in a day.
+pub spec fn expected_up_to(weights: [Nat], limit: Int) -> Int {
+  last = weights.last() else return 0
+  opened = weights.size - 1
+  expected_up_to(weights[..opened], limit) + last.value() * min(opened, limit)
+}
+
+// The expected number of openings, times `total`.
+pub spec fn expected(weights: [Nat]) -> Int {
+  last = weights.last() else return 0
+  opened = weights.size - 1
+  expected(weights[..opened]) + last.value() * opened
+}
+
+pub fn Odds.expected_openings(self) -> Nat {
+  claim result.value() == expected(@weights)
+
+  var sum = Nat.zero()
+  for opened, weight in @weights { sum = sum.add(weight.mul(whole(opened))) }
+  sum
+}
+
+// Returns the expected covered and uncovered trips, times `total`, if `able` people can take one.
+pub fn Odds.split(self, able: Size) -> (Nat, Nat) {
+  claim result.0.value() == expected_up_to(@weights, able)
+  claim result.0.value() + result.1.value() == expected(@weights)
+
+  var covered = Nat.zero(), uncovered = Nat.zero()
+  for opened, weight in @weights {
+    covered = covered.add(weight.mul(whole(min(opened, able))))
+    uncovered = uncovered.add(weight.mul(whole(max(opened - able, 0))))
+  }
+
+  (covered, uncovered)
+}

@@ -1,0 +1,80 @@
+// Expected numbers of trips: how many open, and how many of those are covered.
+import big { Nat }
+import ./fraction { Fraction, common_factors, whole }
+import ./odds { Odds, add_up, expected, sum_of }
+
+// Each number is a multiple of `1 / scale`.
+pub type Tally {
+  pub readonly openings: Nat,
+  pub readonly covered: Nat,
+  pub readonly uncovered: Nat,
+  pub readonly scale: Nat,
+}
+  claim @covered.value() + @uncovered.value() == @openings.value()
+  claim @scale.value() > 0
+
+pub fn Tally.empty() -> Tally {
+  Tally { openings: Nat.zero(), covered: Nat.zero(), uncovered: Nat.zero(), scale: whole(1) }
+}
+
+// Tallies the trips of one length on one day. `by_room[n]` is in proportion to the chance that the
+// crew has room for `n` of them.
+pub fn Tally.new(odds: Odds, by_room: [Nat]) -> Tally {
+  proved require sum_of(by_room) > 0
+
+  // The openings are what the odds say, whatever the crew does.
+  claim result.openings.value() * odds.total.value()
+    == expected(odds.weights) * result.scale.value()
+
+  var covered = Nat.zero(), uncovered = Nat.zero()
+  for room, weight in by_room {
+    invariant covered.value() + uncovered.value()
+      == sum_of(by_room[..room]) * expected(odds.weights)
+
+    (taken, left) = odds.split(room)
+    covered = covered.add(weight.mul(taken))
+    uncovered = uncovered.add(weight.mul(left))
+  }
+
+  total = add_up(by_room)
+  Tally {
+    openings: total.mul(odds.expected_openings()),
+    covered,
+    uncovered,
+    scale: total.mul(odds.total),
+  }
+}
+
+// Whether `sum / sum_scale` is `a / a_scale + b / b_scale`.
+spec fn is_sum(sum: Nat, sum_scale: Nat, a: Nat, a_scale: Nat, b: Nat, b_scale: Nat) -> Bool {
+  sum.value() * a_scale.value() * b_scale.value()
+    == (a.value() * b_scale.value() + b.value() * a_scale.value()) * sum_scale.value()
+}
+
+pub fn Tally.add(self, other: Tally) -> Tally {
+  claim is_sum(result.openings, result.scale, @openings, @scale, other.openings, other.scale)
+  claim is_sum(result.uncovered, result.scale, @uncovered, @scale, other.uncovered, other.scale)
+
+  (ours, theirs) = common_factors(@scale, other.scale)
+  Tally {
+    openings: @openings.mul(ours).add(other.openings.mul(theirs)),
+    covered: @covered.mul(ours).add(other.covered.mul(theirs)),
+    uncovered: @uncovered.mul(ours).add(other.uncovered.mul(theirs)),
+    scale: @scale.mul(ours),
+  }
+}
+
+pub fn Tally.sum(tallies: [Tally]) -> Tally {
+  var sum = Tally.empty()
+  for tally in tallies { sum = sum.add(tally) }
+  sum
+}
+
+pub fn Tally.expected_openings(self) -> Fraction { Fraction { top: @openings, bottom: @scale } }
+pub fn Tally.expected_covered(self) -> Fraction { Fraction { top: @covered, bottom: @scale } }
+pub fn Tally.expected_uncovered(self) -> Fraction { Fraction { top: @uncovered, bottom: @scale } }
+
+// Returns the share of the openings that are covered, or none if no trip can open.
+pub fn Tally.covered_share(self) -> Fraction? {
+  if @openings.is_zero() { none } else { Fraction { top: @covered, bottom: @openings } }
+}
