@@ -1,0 +1,88 @@
+// Every state that the crew could be in at one moment, with the exact chance of each.
+import big { Nat }
+import ./crew { Crew }
+import ./fraction { Fraction, whole }
+import ./odds { Odds, expected, sum_of }
+import ./rules { Rule }
+import ./tally { Tally }
+import ./week { Day, Length }
+
+// The chance of one state, and the parts of that chance in which no trip has gone uncovered today,
+// or all week.
+data Weight { all: Nat, clear_today: Nat, clear_week: Nat }
+
+fn Weight.zero() -> Weight {
+  Weight { all: Nat.zero(), clear_today: Nat.zero(), clear_week: Nat.zero() }
+}
+
+// Adds the chance of being in the state that has the weight `before`, and then taking a step.
+fn Weight.add_step(edit self, before: Weight, chance: Nat, is_clear: Bool) {
+  claim @all.value() == (old @all).value() + before.all.value() * chance.value()
+
+  @all = @all.add(before.all.mul(chance))
+  if is_clear {
+    @clear_today = @clear_today.add(before.clear_today.mul(chance))
+    @clear_week = @clear_week.add(before.clear_week.mul(chance))
+  }
+}
+
+spec fn mass(states: Map<Crew, Weight>) -> Int { states.values().sum(weight => weight.all.value()) }
+
+// A state's chance is its weight divided by `total`.
+pub type Spread { states: Map<Crew, Weight>, total: Nat }
+  // The chances add up to 1, so no way that the week could go is dropped or counted twice.
+  claim mass(@states) == @total.value() and @total.value() > 0
+
+pub fn Spread.certain(crew: Crew) -> Spread {
+  var states = Map<Crew, Weight>()
+  states[crew] = Weight { all: whole(1), clear_today: whole(1), clear_week: whole(1) }
+  Spread { states, total: whole(1) }
+}
+
+// Moves on to the morning of `today`.
+pub fn Spread.start_day(edit self, today: Day) {
+  var next = Map<Crew, Weight>()
+  for crew, weight in @states {
+    edit merged = next.get_or_insert(crew.from_day(today), Weight.zero())
+    merged.all = merged.all.add(weight.all)
+    merged.clear_today = merged.all
+    merged.clear_week = merged.clear_week.add(weight.clear_week)
+  }
+
+  @states = next
+}
+
+// Opens today's trips of one length, in every number that the odds allow, and fills them by `rule`.
+pub fn Spread.open(edit self, rule: Rule, today: Day, length: Length, odds: Odds) -> Tally {
+  claim result.openings.value() * odds.total.value()
+    == expected(odds.weights) * result.scale.value()
+
+  var next = Map<Crew, Weight>(), by_room = List.filled(odds.weights.size, Nat.zero())
+  for before, weight in @states {
+    // Each number of openings is one more than the last, so the same crew is carried along.
+    var crew = copy before, covered = 0
+    for opened, chance in odds.weights {
+      if opened > 0 and rule.cover(edit crew, today, length) { covered += 1 }
+      if chance.is_zero() { continue }
+      next.get_or_insert(crew, Weight.zero()).add_step(weight, chance, covered == opened)
+    }
+
+    by_room[covered] = by_room[covered].add(weight.all)
+  }
+
+  @states = next
+  @total = @total.mul(odds.total)
+  Tally(odds, by_room)
+}
+
+// Returns the chance that every trip so far today has been covered.
+pub fn Spread.clear_today(self) -> Fraction { @chance(weight => weight.clear_today) }
+
+// Returns the chance that every trip so far this week has been covered.
+pub fn Spread.clear_week(self) -> Fraction { @chance(weight => weight.clear_week) }
+
+fn Spread.chance(self, part: fn(Weight) -> Nat) -> Fraction {
+  var sum = Nat.zero()
+  for _, weight in @states { sum = sum.add(part(weight)) }
+  Fraction { top: sum, bottom: @total }
+}

@@ -1,0 +1,34 @@
+import ./crew { Group }
+import ./week { Window }
+
+fn one_person_for(length: Length) -> Spread {
+  Spread.certain(Crew([Group { window: Window(0, length), people: 1 }]))
+}
+
+// Opens one trip half the time, and returns the expected number that are uncovered.
+fn Spread.toss(edit self, today: Day, length: Length) -> Text {
+  odds = Odds([Fraction(1, 2), Fraction(1, 2)])
+  @open(:tightest, today, length, odds).expected_uncovered().exact_text()
+}
+
+test "using somebody today removes them for the next days" {
+  var spread = one_person_for(4)
+  expect spread.toss(0, 2) == "0"
+
+  spread.start_day(1)
+  expect spread.toss(1, 1) == "1/4"
+  expect spread.clear_today().exact_text() == "3/4"
+
+  spread.start_day(2)
+  expect spread.toss(2, 2) == "0"
+  expect spread.clear_today().exact_text() == "1"
+  expect spread.clear_week().exact_text() == "3/4"
+}
+
+test "histories that leave the same crew become one state" {
+  var spread = one_person_for(4)
+  _ = spread.toss(0, 1)
+  expect spread.states.size == 2
+  spread.start_day(1)
+  expect spread.states.size == 1
+}
