@@ -1,0 +1,70 @@
+import ./crew { Group }
+import ./model { Block, Blocks, Draw, Draws, SmallDay, Trip, all_weeks, average, usable }
+import ./odds { Odds }
+import ./week { Window }
+
+fn plan_of(blocks: [Block], draws: [Draw]) -> Plan {
+  var days = List.filled(7, List<Demand>())
+  for draw in draws {
+    odds = Odds(draw.shares.map(share => Fraction(share, draw.shares.sum())))
+    days[draw.day].push(Demand { length: draw.length, odds })
+  }
+
+  groups = blocks.map(each => Group { window: Window(each.start, each.days), people: each.people })
+  Plan { blocks: groups, days }
+}
+
+fn expect_as_in_model(blocks: [Block], draws: [Draw], rule: Rule) {
+  forecast = Forecast(plan_of(blocks, draws), rule)
+  weeks = all_weeks(blocks, draws, rule.name)
+  expect forecast.uncovered().exact_text() == average(weeks, week => week.uncovered.size)
+  expect forecast.uncovered_days().exact_text()
+    == average(weeks, week => week.uncovered.sum(trip => trip.length))
+  expect forecast.all_covered().exact_text()
+    == average(weeks, week => Int(week.uncovered.size == 0))
+  for today, day in forecast.days {
+    expect day.all_covered.exact_text()
+      == average(weeks, week => Int(week.uncovered.all(trip => trip.day != today)))
+    expect day.outcomes.size == draws.count(draw => draw.day == today)
+    for outcome in day.outcomes {
+      trip = Trip { day: today, length: outcome.length }
+      expect outcome.tally.expected_openings().exact_text()
+        == average(weeks, week => week.opened.count(each => each == trip))
+      expect outcome.tally.expected_uncovered().exact_text()
+        == average(weeks, week => week.uncovered.count(each => each == trip))
+    }
+  }
+}
+
+test "the forecast agrees with playing out every week" (blocks: Blocks, draws: Draws, rule: Rule) {
+  expect_as_in_model(blocks, usable(draws), rule)
+}
+
+test "so it does in a crowded week, where each rule gives a different answer" {
+  blocks = [
+    Block { start: 0, days: 2, people: 1 },
+    Block { start: 0, days: 3, people: 1 },
+    Block { start: 0, days: 5, people: 1 },
+  ]
+
+  draws = [(0, 1), (0, 2), (1, 1), (1, 4), (2, 1), (2, 3)].map(((day, length)) => {
+    Draw { day, length, shares: [3, 2, 1] }
+  })
+
+  for rule in Rule.all { expect_as_in_model(blocks, draws, rule) }
+  answers = Rule.all.map(rule => Forecast(plan_of(blocks, draws), rule).uncovered().exact_text())
+  expect Set.of(answers).size == Rule.all.size
+}
+
+test "odds for later days change nothing on earlier ones" (
+  blocks: Blocks,
+  draws: Draws,
+  other_draws: Draws,
+  today: SmallDay,
+  rule: Rule,
+) {
+  changed = draws.filter(draw => draw.day <= today) + other_draws.filter(draw => draw.day > today)
+  first = Forecast(plan_of(blocks, usable(draws)), rule)
+  second = Forecast(plan_of(blocks, usable(changed)), rule)
+  expect first.days[..today + 1] == second.days[..today + 1]
+}

@@ -1,0 +1,96 @@
+// A slow and plain model for tests. It lists every week that could happen, and plays each one out
+// with a diary for every person. It shares no code with the program.
+
+pub type SmallDay = Int where 0 <= it <= 6
+pub type SmallLength = Int where 1 <= it <= 4
+pub type BlockLength = Int where 1 <= it <= 9
+pub type Few = Int where 1 <= it <= 2
+pub type Share = Int where 0 <= it <= 3
+
+pub data Block { start: SmallDay, days: BlockLength, people: Few }
+
+// No trip, one trip or two trips open, in proportion to `shares`.
+pub data Draw { day: SmallDay, length: SmallLength, shares: [Share; 3] }
+
+pub type Blocks = List<Block> where it.size <= 6
+pub type Draws = List<Draw> where it.size <= 6
+
+// Leaves out draws that can't be given to the program: repeats, and those with no chances at all.
+pub fn usable(draws: [Draw]) -> List<Draw> {
+  var kept = List<Draw>()
+  for draw in draws {
+    is_repeat = kept.any(other => other.day == draw.day and other.length == draw.length)
+    if draw.shares.sum() > 0 and not is_repeat { kept.push(draw) }
+  }
+
+  kept
+}
+
+pub data Trip { day: Int, length: Int }
+
+// `flying` has the days on which they're on a trip.
+pub data Person { start: Int, last_day: Int, flying: List<Int> }
+
+// One way that the week can go. Its chance is its share of the weight of all the weeks.
+pub data Week { weight: Int, opened: List<Trip>, uncovered: List<Trip>, people: List<Person> }
+
+pub fn all_weeks(blocks: [Block], draws: [Draw], rule: Str) -> List<Week> {
+  var people = List<Person>()
+  for block in blocks {
+    person = Person { start: block.start, last_day: block.start + block.days - 1, flying: [] }
+    people.grow_by(block.people, person)
+  }
+
+  var weeks: List<Week> = [Week { weight: 1, opened: [], uncovered: [], people }]
+  for draw in draws {
+    var longer = List<Week>()
+    for week in weeks {
+      for count, share in draw.shares {
+        trips = List.filled(count, Trip { day: draw.day, length: draw.length })
+        if share > 0 {
+          longer.push(Week { ..week, weight: week.weight * share, opened: week.opened + trips })
+        }
+      }
+    }
+
+    weeks = longer
+  }
+
+  for edit week in weeks { week.play(rule) }
+  weeks
+}
+
+fn Week.play(edit self, rule: Str) {
+  order = if rule == "shortest" { 1 } else { -1 }
+  for trip in @opened.sorted_by(each => (each.day, order * each.length)) {
+    if choose(@people, trip, rule) is some(chosen) {
+      for day in trip.day..trip.day + trip.length { @people[chosen].flying.push(day) }
+    } else {
+      @uncovered.push(trip)
+    }
+  }
+}
+
+pub fn Person.can_take(self, trip: Trip) -> Bool {
+  for day in trip.day..trip.day + trip.length {
+    if day < @start or day > @last_day or @flying.has(day) { return false }
+  }
+
+  true
+}
+
+fn choose(people: [Person], trip: Trip, rule: Str) -> Int? {
+  able = List.filled_by(people.size, at => at).filter(at => people[at].can_take(trip))
+  fewest = try able.min_by(at => people[at].last_day)
+  most = try able.max_by(at => people[at].last_day)
+  is_exact = people[fewest].last_day == trip.day + trip.length - 1
+  if rule == "roomiest" or (rule == "matching" and not is_exact) { most } else { fewest }
+}
+
+// Returns the expected value of `f`, as a fraction in lowest terms.
+pub fn average(weeks: [Week], f: fn(Week) -> Int) -> Text {
+  top = weeks.sum(week => week.weight * f(week))
+  bottom = weeks.sum(week => week.weight)
+  divisor = top.gcd(bottom)
+  if divisor == bottom { "{top / divisor}" } else { "{top / divisor}/{bottom / divisor}" }
+}
