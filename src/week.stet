@@ -26,3 +26,20 @@ pub fn Window.from_day(self, day: Int) -> Window? {
   first = try Day.of(max(@first, day))
   if first < @end { Window { first, end: @end } } else { none }
 }
+
+pub const day_names: [Str; days_in_week] = ["Mon", "Tue", "Wed", "Thu", "Fri", "Sat", "Sun"]
+
+const full_day_names: [Str; days_in_week] = [
+  "Monday", "Tuesday", "Wednesday", "Thursday", "Friday", "Saturday", "Sunday",
+]
+
+// Reads a name such as "Mon" or "monday".
+pub fn day_named(name: Str) -> Day? {
+  for day in 0..days_in_week {
+    if name.equals_no_case_ascii(day_names[day]) or name.equals_no_case_ascii(full_day_names[day]) {
+      return day
+    }
+  }
+
+  none
+}
