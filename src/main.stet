@@ -1,1 +1,40 @@
-fn main() {}
+import cli
+import io
+import system
+import ./forecast { Forecast }
+import ./parse { parse_plan }
+import ./plan { Plan }
+import ./report { Style }
+import ./rules { Rule }
+
+// Computes the exact odds that standby crew can cover a week's trips. A plan has lines such as
+// "block Mon 5-day x2" for two people's standby, and "trips Mon-Fri 3-day 70% 25% 5%" for the
+// chances that 0, 1 or 2 such trips open on each of those days.
+data Options {
+  plan: cli.FileOrDash,    // the plan's file, or - for standard input
+  rule: Rule = :tightest,  // the rule to report on
+  exact: Bool,             // print fractions in place of rounded numbers
+}
+
+Options is cli.Cli { plan as "PLAN", rule as "--rule" }
+
+fn full_report(plan: Plan, rule: Rule, style: Style) -> Text {
+  shown = Forecast(plan, rule)
+  sections = [report.trips_by_day(shown, style), report.cover_by_length(shown, style)]
+  sections.join("\n")
+}
+
+fn refuse(message: Str) -> u8 { io.report(2, "standby: {system.unquoted_line(message)}") }
+
+fn main() -> u8 {
+  options = cli.read<Options>("standby") catch e { return cli.report(e) }
+  bytes = io.reader_or_stdin(options.plan.path()).read_all() catch e { return refuse("{e}") }
+  text = bytes.utf8() else return refuse("the plan isn't UTF-8 text")
+  plan = parse_plan(text) catch e { return refuse(e.message) }
+  output = full_report(plan, options.rule, if options.exact { :exact } else { :rounded })
+  io.with_stdout(add => add(output)) catch e {
+    return io.report(1, "standby: the report is incomplete: {e}")
+  }
+
+  0
+}

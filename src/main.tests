@@ -1,0 +1,62 @@
+// These tests run the real main on a simulated machine.
+import server/scenarios { CommandResult, run_command }
+
+// This is small enough to work out by hand. Giving Monday's trip to the person with three days
+// leaves nobody for Tuesday's, so a rule that does that loses a trip one week in six.
+const two_people = """
+  block Mon 2-day
+  block Mon 3-day
+  trips Mon 2-day 50% 50%
+  trips Tue 2-day 2/3 1/3
+  """
+
+fn with_tool(scene: fn()) { scenarios.run(main, autostart: false, scene) }
+
+// Returns the lines of the report's section that has this title, with single spaces in them.
+fn section_of(arguments: Str, plan: Str, title: Str) -> List<Text> {
+  outcome = run_command("- {arguments}", input: plan)
+  expect outcome.exit_code == 0 and outcome.stderr == ""
+  section = outcome.stdout.split_text("\n\n").first_where(each => each.starts_with(title))
+    else panic("the report has no section {title}")
+  section.lines().map(line => line.words().list().join(" "))
+}
+
+test "trips are reported by day and by length" with scenarios {
+  with_tool(() => {
+    expect section_of("--rule roomiest --exact", two_people, "Expected trips") == [
+      "Expected trips by day (rule: roomiest)",
+      "Day Openings Covered Uncovered Chance all covered",
+      "Mon 1/2 1/2 0 1",
+      "Tue 1/3 1/6 1/6 5/6",
+      "Wed 0 0 0 1",
+      "Thu 0 0 0 1",
+      "Fri 0 0 0 1",
+      "Sat 0 0 0 1",
+      "Sun 0 0 0 1",
+      "Week 5/6 2/3 1/6 5/6",
+    ]
+
+    expect section_of("--rule roomiest", two_people, "Share")[1..].join(", ")
+      == "Day 2-day, Mon 100.00%, Tue 50.00%, Wed -, Thu -, Fri -, Sat -, Sun -, Week 80.00%"
+  })
+}
+
+test "a rounded row still adds up" with scenarios {
+  with_tool(() => {
+    expect section_of("--rule roomiest", two_people, "Expected trips")[3]
+      == "Tue 0.3333 0.1666 0.1667 83.33%"
+  })
+}
+
+test "a plan that can't be used is refused" with scenarios {
+  with_tool(() => {
+    expect run_command("x")
+      == CommandResult { exit_code: 2, stderr: "standby: \"x\": no such file or folder\n" }
+    expect run_command("-", input: "block Mon 3") == CommandResult {
+      exit_code: 2,
+      stderr: "standby: line 1: expected a length, such as 3-day, but found \"3\"\n",
+    }
+
+    expect run_command("- --rule fair", input: two_people).exit_code == 2
+  })
+}

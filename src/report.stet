@@ -1,0 +1,86 @@
+// Lays out the results as tables.
+import unicode { Align, format_table }
+import ./forecast { Forecast, Outcome, total }
+import ./fraction { Fraction, decimal_text }
+import ./tally { Tally }
+import ./week { Length, day_names }
+
+pub type Style = rounded | exact
+
+const places = 4
+
+fn Style.number(self, number: Fraction) -> Text {
+  match self {
+    :rounded => decimal_text(number.rounded(places), places)
+    :exact => number.exact_text()
+  }
+}
+
+fn Style.chance(self, chance: Fraction) -> Text {
+  match self {
+    :rounded => chance.percent_text()
+    :exact => chance.exact_text()
+  }
+}
+
+// Rounding all three numbers of a row could leave them a digit short of adding up, so the covered
+// trips are shown as the difference of the other two.
+fn Style.covered(self, tally: Tally) -> Text {
+  if self is :exact { return tally.expected_covered().exact_text() }
+  openings = tally.expected_openings().rounded(places)
+  covered = openings.checked_sub(tally.expected_uncovered().rounded(places))
+    else panic("no more trips are uncovered than open")
+  decimal_text(covered, places)
+}
+
+// The first column has the names of the rows, and the others have numbers.
+fn section(title: Str, header: List<Text>, rows: List<List<Text>>) -> Text {
+  alignments = List.filled_by(header.size, at => if at == 0 { Align.left } else { :right })
+  "{title}\n{format_table([header] + rows, alignments)}"
+}
+
+fn row(name: Str, cells: List<Text>) -> List<Text> { ["{name}"] + cells }
+
+pub fn trips_by_day(forecast: Forecast, style: Style) -> Text {
+  var rows = List<List<Text>>()
+  for today, day in forecast.days {
+    rows.push(trips_row(day_names[today], total(day.outcomes), day.all_covered, style))
+  }
+
+  rows.push(trips_row("Week", total(forecast.outcomes()), forecast.all_covered(), style))
+  header: List<Text> = ["Day", "Openings", "Covered", "Uncovered", "Chance all covered"]
+  section("Expected trips by day (rule: {forecast.rule.name})", header, rows)
+}
+
+fn trips_row(name: Str, tally: Tally, all_covered: Fraction, style: Style) -> List<Text> {
+  row(name, [
+    style.number(tally.expected_openings()),
+    style.covered(tally),
+    style.number(tally.expected_uncovered()),
+    style.chance(all_covered),
+  ])
+}
+
+fn trip_lengths(forecast: Forecast) -> List<Length> {
+  Set.of(forecast.outcomes().map(outcome => outcome.length)).keys().sorted()
+}
+
+fn length_header(lengths: [Length]) -> List<Text> { row("Day", lengths.map(each => "{each}-day")) }
+
+pub fn cover_by_length(forecast: Forecast, style: Style) -> Text {
+  lengths = trip_lengths(forecast)
+  var rows = List<List<Text>>()
+  for today, day in forecast.days {
+    rows.push(row(day_names[today], covered_shares(day.outcomes, lengths, style)))
+  }
+
+  rows.push(row("Week", covered_shares(forecast.outcomes(), lengths, style)))
+  section("Share of openings covered, by trip length", length_header(lengths), rows)
+}
+
+fn covered_shares(outcomes: [Outcome], lengths: [Length], style: Style) -> List<Text> {
+  lengths.map(length => {
+    tally = total(outcomes.filter(outcome => outcome.length == length))
+    if tally.covered_share() is some(share) { style.chance(share) } else { "-" }
+  })
+}
