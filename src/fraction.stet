@@ -54,6 +54,21 @@ pub fn Fraction.compare(self, other: Fraction) -> Int {
   @top.mul(other.bottom).compare(other.top.mul(@bottom))
 }
 
+// Returns the position of the least fraction, or of the first if several are equal.
+pub fn find_least(fractions: [Fraction]) -> Size {
+  require fractions.size > 0
+  claim result < fractions.size
+  claim every other in fractions { fractions[result].is_at_most(other) }
+  claim every other in fractions[..result] { not other.is_at_most(fractions[result]) }
+
+  var least = 0
+  for at, fraction in fractions {
+    if fraction.compare(fractions[least]) < 0 { least = at }
+  }
+
+  least
+}
+
 // Returns it in lowest terms, as in "3/8" or "2".
 pub fn Fraction.exact_text(self) -> Text {
   divisor = @top.gcd(@bottom)

@@ -33,3 +33,7 @@ test "sums and comparisons agree with plain arithmetic" (a: u8, b: Bottom, c: u8
   expect Fraction(a, b).add(Fraction(c, d)).exact_text() == exact(a * d + c * b, b * d)
   expect Fraction(a, b).compare(Fraction(c, d)) == (a * d - c * b).sign()
 }
+
+test "a tie for least goes to the first" {
+  expect find_least([Fraction(1, 2), Fraction(2, 6), Fraction(1, 3), Fraction(2, 5)]) == 1
+}

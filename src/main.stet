@@ -1,7 +1,7 @@
 import cli
 import io
 import system
-import ./forecast { Forecast }
+import ./choice { compare_rules }
 import ./parse { parse_plan }
 import ./plan { Plan }
 import ./report { Style }
@@ -11,16 +11,22 @@ import ./rules { Rule }
 // "block Mon 5-day x2" for two people's standby, and "trips Mon-Fri 3-day 70% 25% 5%" for the
 // chances that 0, 1 or 2 such trips open on each of those days.
 data Options {
-  plan: cli.FileOrDash,    // the plan's file, or - for standard input
-  rule: Rule = :tightest,  // the rule to report on
-  exact: Bool,             // print fractions in place of rounded numbers
+  plan: cli.FileOrDash,  // the plan's file, or - for standard input
+  rule: Rule?,           // the rule to report on, in place of the best
+  exact: Bool,           // print fractions in place of rounded numbers
 }
 
 Options is cli.Cli { plan as "PLAN", rule as "--rule" }
 
-fn full_report(plan: Plan, rule: Rule, style: Style) -> Text {
-  shown = Forecast(plan, rule)
-  sections = [report.trips_by_day(shown, style), report.cover_by_length(shown, style)]
+fn full_report(plan: Plan, rule: Rule?, style: Style) -> Text {
+  by_rule = compare_rules(plan)
+  shown = by_rule.forecasts[if rule is some(named) { Int(named) } else { by_rule.best }]
+  sections = [
+    report.rules_compared(by_rule, style),
+    report.trips_by_day(shown, style),
+    report.cover_by_length(shown, style),
+  ]
+
   sections.join("\n")
 }
 

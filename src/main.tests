@@ -21,6 +21,26 @@ fn section_of(arguments: Str, plan: Str, title: Str) -> List<Text> {
   section.lines().map(line => line.words().list().join(" "))
 }
 
+test "the rules are compared, and the first of the best is the one that's reported" with scenarios {
+  with_tool(() => {
+    expect section_of("", two_people, "Assignment rules")[1..6] == [
+      "Rule Uncovered trips Uncovered trip days Chance all covered",
+      "tightest 0.0000 0.0000 100.00% best",
+      "roomiest 0.1667 0.3333 83.33%",
+      "matching 0.0000 0.0000 100.00% best",
+      "shortest 0.0000 0.0000 100.00% best",
+    ]
+
+    expect section_of("", two_people, "Expected trips")[0].ends_with("(rule: tightest)")
+  })
+}
+
+test "the best rule needn't be the first" with scenarios {
+  // One person can fly either the long trip or all three short ones.
+  plan = "block Mon 3-day\ntrips Mon 3-day 0 1\ntrips Mon-Wed 1-day 0 1"
+  with_tool(() => expect section_of("", plan, "Expected trips")[0].ends_with("(rule: shortest)"))
+}
+
 test "trips are reported by day and by length" with scenarios {
   with_tool(() => {
     expect section_of("--rule roomiest --exact", two_people, "Expected trips") == [

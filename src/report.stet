@@ -1,5 +1,6 @@
 // Lays out the results as tables.
 import unicode { Align, format_table }
+import ./choice { Choice }
 import ./forecast { Forecast, Outcome, total }
 import ./fraction { Fraction, decimal_text }
 import ./tally { Tally }
@@ -40,6 +41,31 @@ fn section(title: Str, header: List<Text>, rows: List<List<Text>>) -> Text {
 }
 
 fn row(name: Str, cells: List<Text>) -> List<Text> { ["{name}"] + cells }
+
+fn week_header(name: Str) -> List<Text> {
+  row(name, ["Uncovered trips", "Uncovered trip days", "Chance all covered"])
+}
+
+fn week_row(name: Str, forecast: Forecast, is_best: Bool, style: Style) -> List<Text> {
+  var cells = row(name, [
+    style.number(forecast.uncovered()),
+    style.number(forecast.uncovered_days()),
+    style.chance(forecast.all_covered()),
+  ])
+
+  if is_best { cells.push("best") }
+  cells
+}
+
+pub fn rules_compared(choice: Choice, style: Style) -> Text {
+  var rows = List<List<Text>>(), legend = ""
+  for at, forecast in choice.forecasts {
+    rows.push(week_row(forecast.rule.name, forecast, choice.is_best(at), style))
+    legend.add("  {forecast.rule.name}: {forecast.rule.summary}\n")
+  }
+
+  section("Assignment rules over the week", week_header("Rule"), rows) + legend
+}
 
 pub fn trips_by_day(forecast: Forecast, style: Style) -> Text {
   var rows = List<List<Text>>()
