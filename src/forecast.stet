@@ -1,6 +1,7 @@
 // Plays out a week under one rule, in every way that it could go.
 import ./crew { Crew }
 import ./fraction { Fraction }
+import ./morning { Morning }
 import ./plan { Demand, Plan }
 import ./rules { Rule }
 import ./spread { Spread }
@@ -11,6 +12,7 @@ import ./week { Day, Length, days_in_week }
 pub data Outcome { length: Length, tally: Tally }
 
 pub data DayForecast {
+  morning: Morning,
   outcomes: List<Outcome>,
   all_covered: Fraction,         // The chance that none of the day's trips is uncovered.
   all_covered_so_far: Fraction,  // The same, for this day and all before it.
@@ -26,6 +28,7 @@ pub fn Forecast.new(plan: Plan, rule: Rule) -> Forecast {
 
 fn play_day(edit spread: Spread, rule: Rule, today: Day, demands: [Demand]) -> DayForecast {
   spread.start_day(today)
+  morning = spread.morning(today)
   var outcomes = List<Outcome>()
   for demand in demands.sorted_by(each => rule.turn(each.length)) {
     tally = spread.open(rule, today, demand.length, demand.odds)
@@ -33,6 +36,7 @@ fn play_day(edit spread: Spread, rule: Rule, today: Day, demands: [Demand]) -> D
   }
 
   DayForecast {
+    morning,
     outcomes,
     all_covered: spread.clear_today(),
     all_covered_so_far: spread.clear_week(),

@@ -25,6 +25,15 @@ fn expect_as_in_model(blocks: [Block], draws: [Draw], rule: Rule) {
   for today, day in forecast.days {
     expect day.all_covered.exact_text()
       == average(weeks, week => Int(week.uncovered.all(trip => trip.day != today)))
+    expect day.morning.people_free().exact_text()
+      == average(weeks, week => week.free_on(today).size)
+    for days in 1..=9 {
+      expect day.morning.people_with(days).exact_text()
+        == average(weeks, week => week.free_on(today).count(left => left == days))
+      expect day.morning.can_cover(days).exact_text()
+        == average(weeks, week => Int(week.free_on(today).any(left => left >= days)))
+    }
+
     expect day.outcomes.size == draws.count(draw => draw.day == today)
     for outcome in day.outcomes {
       trip = Trip { day: today, length: outcome.length }

@@ -25,6 +25,8 @@ fn full_report(plan: Plan, rule: Rule?, style: Style) -> Text {
     report.rules_compared(by_rule, style),
     report.trips_by_day(shown, style),
     report.cover_by_length(shown, style),
+    report.people_free(shown, style),
+    report.morning_odds(shown, style),
   ]
 
   sections.join("\n")

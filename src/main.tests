@@ -61,6 +61,21 @@ test "trips are reported by day and by length" with scenarios {
   })
 }
 
+test "each morning's people are counted by the days that they have left" with scenarios {
+  with_tool(() => {
+    expect section_of("--rule roomiest --exact", two_people, "Expected people")[1..6] == [
+      "Day 1 left 2 left 3 left Total",
+      "Mon 0 1 1 2",
+      "Tue 1 1/2 0 3/2",
+      "Wed 5/6 0 0 5/6",
+      "Thu 0 0 0 0",
+    ]
+
+    expect section_of("--rule roomiest", two_people, "Chance each morning")[1..5]
+      == ["Day 2-day", "Mon 100.00%", "Tue 50.00%", "Wed 0.00%"]
+  })
+}
+
 test "a rounded row still adds up" with scenarios {
   with_tool(() => {
     expect section_of("--rule roomiest", two_people, "Expected trips")[3]

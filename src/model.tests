@@ -28,8 +28,7 @@ pub fn usable(draws: [Draw]) -> List<Draw> {
 
 pub data Trip { day: Int, length: Int }
 
-// `flying` has the days on which they're on a trip.
-pub data Person { start: Int, last_day: Int, flying: List<Int> }
+pub data Person { start: Int, last_day: Int, trips: List<Trip> }
 
 // One way that the week can go. Its chance is its share of the weight of all the weeks.
 pub data Week { weight: Int, opened: List<Trip>, uncovered: List<Trip>, people: List<Person> }
@@ -37,7 +36,7 @@ pub data Week { weight: Int, opened: List<Trip>, uncovered: List<Trip>, people: 
 pub fn all_weeks(blocks: [Block], draws: [Draw], rule: Str) -> List<Week> {
   var people = List<Person>()
   for block in blocks {
-    person = Person { start: block.start, last_day: block.start + block.days - 1, flying: [] }
+    person = Person { start: block.start, last_day: block.start + block.days - 1, trips: [] }
     people.grow_by(block.people, person)
   }
 
@@ -64,16 +63,30 @@ fn Week.play(edit self, rule: Str) {
   order = if rule == "shortest" { 1 } else { -1 }
   for trip in @opened.sorted_by(each => (each.day, order * each.length)) {
     if choose(@people, trip, rule) is some(chosen) {
-      for day in trip.day..trip.day + trip.length { @people[chosen].flying.push(day) }
+      @people[chosen].trips.push(trip)
     } else {
       @uncovered.push(trip)
     }
   }
 }
 
-pub fn Person.can_take(self, trip: Trip) -> Bool {
+fn Trip.lasts(self, day: Int) -> Bool { @day <= day < @day + @length }
+
+// Returns the days left of each person who is on standby, and not away, on that morning.
+pub fn Week.free_on(self, day: Int) -> List<Int> {
+  @people.filter_map(person => {
+    is_away = person.trips.any(trip => trip.day < day and trip.lasts(day))
+    if person.start <= day <= person.last_day and not is_away {
+      person.last_day - day + 1
+    } else {
+      none
+    }
+  })
+}
+
+fn Person.can_take(self, trip: Trip) -> Bool {
   for day in trip.day..trip.day + trip.length {
-    if day < @start or day > @last_day or @flying.has(day) { return false }
+    if day < @start or day > @last_day or @trips.any(other => other.lasts(day)) { return false }
   }
 
   true

@@ -110,3 +110,26 @@ fn covered_shares(outcomes: [Outcome], lengths: [Length], style: Style) -> List<
     if tally.covered_share() is some(share) { style.chance(share) } else { "-" }
   })
 }
+
+pub fn people_free(forecast: Forecast, style: Style) -> Text {
+  amounts = Set.of(forecast.days.flat_map(day => day.morning.days_left())).keys().sorted()
+  var rows = List<List<Text>>()
+  for today, day in forecast.days {
+    people = amounts.map(days => day.morning.people_with(days)) + [day.morning.people_free()]
+    rows.push(row(day_names[today], people.map(each => style.number(each))))
+  }
+
+  header = row("Day", amounts.map(days => "{days} left") + ["Total"])
+  section("Expected people free each morning, by days left", header, rows)
+}
+
+pub fn morning_odds(forecast: Forecast, style: Style) -> Text {
+  lengths = trip_lengths(forecast)
+  var rows = List<List<Text>>()
+  for today, day in forecast.days {
+    chances = lengths.map(length => style.chance(day.morning.can_cover(length)))
+    rows.push(row(day_names[today], chances))
+  }
+
+  section("Chance each morning that somebody can take a trip", length_header(lengths), rows)
+}

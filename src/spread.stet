@@ -2,6 +2,7 @@
 import big { Nat }
 import ./crew { Crew }
 import ./fraction { Fraction, whole }
+import ./morning { Morning }
 import ./odds { Odds, expected, sum_of }
 import ./rules { Rule }
 import ./tally { Tally }
@@ -50,6 +51,12 @@ pub fn Spread.start_day(edit self, today: Day) {
   }
 
   @states = next
+}
+
+pub fn Spread.morning(self, today: Day) -> Morning {
+  var morning = Morning.empty()
+  for crew, weight in @states { morning.add(crew, today, weight.all) }
+  morning
 }
 
 // Opens today's trips of one length, in every number that the odds allow, and fills them by `rule`.
