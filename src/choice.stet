@@ -3,6 +3,7 @@ import ./forecast { Forecast }
 import ./fraction { find_least }
 import ./plan { Plan }
 import ./rules { Rule }
+import ./week { Day, Length, days_in_week }
 
 // `best` is a position in `forecasts`.
 pub type Choice { pub readonly forecasts: List<Forecast>, pub readonly best: Size }
@@ -31,4 +32,22 @@ pub fn compare_rules(plan: Plan) -> Choice {
   claim identical(result.winner(), Forecast(plan, result.winner().rule))
 
   Choice(Rule.all.map(rule => Forecast(plan, rule)))
+}
+
+// Tries one extra block on each day. The forecasts are in the order of their starts, from Monday.
+pub fn compare_starts(plan: Plan, rule: Rule, length: Length) -> Choice {
+  claim result.forecasts.size == days_in_week
+  claim identical(result.winner(), Forecast(plan.with_block(result.best, length), rule))
+  claim every start: Day {
+    result.winner()
+      .uncovered()
+      .is_at_most(Forecast(plan.with_block(start, length), rule).uncovered())
+  }
+
+  var forecasts = List<Forecast>()
+  for start in 0..days_in_week {
+    forecasts.push(Forecast(plan.with_block(start, length), rule))
+  }
+
+  Choice(forecasts)
 }

@@ -1,11 +1,12 @@
 import cli
 import io
 import system
-import ./choice { compare_rules }
+import ./choice { compare_rules, compare_starts }
 import ./parse { parse_plan }
 import ./plan { Plan }
 import ./report { Style }
 import ./rules { Rule }
+import ./week { Length }
 
 // Computes the exact odds that standby crew can cover a week's trips. A plan has lines such as
 // "block Mon 5-day x2" for two people's standby, and "trips Mon-Fri 3-day 70% 25% 5%" for the
@@ -13,12 +14,13 @@ import ./rules { Rule }
 data Options {
   plan: cli.FileOrDash,  // the plan's file, or - for standard input
   rule: Rule?,           // the rule to report on, in place of the best
+  extra: Length?,        // days in the extra block (the longest block or trip by default)
   exact: Bool,           // print fractions in place of rounded numbers
 }
 
-Options is cli.Cli { plan as "PLAN", rule as "--rule" }
+Options is cli.Cli { plan as "PLAN", rule as "--rule", extra as "--extra DAYS" }
 
-fn full_report(plan: Plan, rule: Rule?, style: Style) -> Text {
+fn full_report(plan: Plan, rule: Rule?, extra: Length, style: Style) -> Text {
   by_rule = compare_rules(plan)
   shown = by_rule.forecasts[if rule is some(named) { Int(named) } else { by_rule.best }]
   sections = [
@@ -27,6 +29,7 @@ fn full_report(plan: Plan, rule: Rule?, style: Style) -> Text {
     report.cover_by_length(shown, style),
     report.people_free(shown, style),
     report.morning_odds(shown, style),
+    report.starts_compared(shown, compare_starts(plan, shown.rule, extra), extra, style),
   ]
 
   sections.join("\n")
@@ -39,7 +42,8 @@ fn main() -> u8 {
   bytes = io.reader_or_stdin(options.plan.path()).read_all() catch e { return refuse("{e}") }
   text = bytes.utf8() else return refuse("the plan isn't UTF-8 text")
   plan = parse_plan(text) catch e { return refuse(e.message) }
-  output = full_report(plan, options.rule, if options.exact { :exact } else { :rounded })
+  style = if options.exact { Style.exact } else { :rounded }
+  output = full_report(plan, options.rule, options.extra else plan.longest(), style)
   io.with_stdout(add => add(output)) catch e {
     return io.report(1, "standby: the report is incomplete: {e}")
   }

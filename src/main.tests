@@ -76,6 +76,38 @@ test "each morning's people are counted by the days that they have left" with sc
   })
 }
 
+test "each start is tried for the extra block" with scenarios {
+  // A block from Tuesday ends too soon for Wednesday's trip, and one from Thursday starts too late.
+  plan = "trips Mon 1-day 3/4 1/4\ntrips Wed 2-day 1/2 1/2\ntrips Thu 1-day 4/5 1/5"
+  with_tool(() => {
+    expect section_of("--exact", plan, "One extra") == [
+      "One extra 2-day block (rule: tightest)",
+      "Start Uncovered trips Uncovered trip days Chance all covered",
+      "None 19/20 29/20 3/10",
+      "Mon 7/10 6/5 2/5",
+      "Tue 19/20 29/20 3/10",
+      "Wed 7/20 7/20 27/40 best",
+      "Thu 3/4 5/4 3/8",
+      "Fri 19/20 29/20 3/10",
+      "Sat 19/20 29/20 3/10",
+      "Sun 19/20 29/20 3/10",
+      "Start it on Wed: expected uncovered trips fall from 19/20 to 7/20.",
+    ]
+
+    expect section_of("--extra 4", plan, "One extra").last()
+      == "Start it on Mon: expected uncovered trips fall from 0.9500 to 0.1000."
+  })
+}
+
+test "no start is recommended if none helps" with scenarios {
+  with_tool(() => {
+    lines = section_of("", two_people, "One extra")
+    expect lines[0] == "One extra 3-day block (rule: tightest)"
+    expect lines.last() == "No start leaves fewer trips uncovered."
+    expect not lines.any(line => line.ends_with("best"))
+  })
+}
+
 test "a rounded row still adds up" with scenarios {
   with_tool(() => {
     expect section_of("--rule roomiest", two_people, "Expected trips")[3]
@@ -92,6 +124,7 @@ test "a plan that can't be used is refused" with scenarios {
       stderr: "standby: line 1: expected a length, such as 3-day, but found \"3\"\n",
     }
 
+    expect run_command("- --extra 0", input: two_people).exit_code == 2
     expect run_command("- --rule fair", input: two_people).exit_code == 2
   })
 }

@@ -1,10 +1,32 @@
 // What the scheduler supplies.
 import ./crew { Group }
 import ./odds { Odds }
-import ./week { Length, days_in_week }
+import ./week { Day, Length, Window, days_in_week }
 
 // The trips of one length that may open on one day.
 pub data Demand { length: Length, odds: Odds }
 
 // `days` has each day's demands, from Monday.
 pub data Plan { blocks: List<Group>, days: List<List<Demand>> } where days.size == days_in_week
+
+// Returns the plan with one more person on standby.
+pub fn Plan.with_block(self, start: Day, length: Length) -> Plan {
+  claim result.days == @days
+  claim result.blocks == @blocks + [Group { window: Window(start, length), people: 1 }]
+
+  Plan { ..self, blocks: @blocks + [Group { window: Window(start, length), people: 1 }] }
+}
+
+// Returns the length of the longest block or trip, which is the default for an extra block.
+pub fn Plan.longest(self) -> Length {
+  var longest: Length = 1
+  for block in @blocks {
+    longest = max(longest, block.window.end - block.window.first)
+  }
+
+  for demands in @days {
+    for demand in demands { longest = max(longest, demand.length) }
+  }
+
+  longest
+}

@@ -133,3 +133,21 @@ pub fn morning_odds(forecast: Forecast, style: Style) -> Text {
 
   section("Chance each morning that somebody can take a trip", length_header(lengths), rows)
 }
+
+pub fn starts_compared(without: Forecast, choice: Choice, length: Length, style: Style) -> Text {
+  helps = choice.winner().uncovered().compare(without.uncovered()) < 0
+  var rows: List<List<Text>> = [week_row("None", without, false, style)]
+  for start, forecast in choice.forecasts {
+    rows.push(week_row(day_names[start], forecast, helps and choice.is_best(start), style))
+  }
+
+  advice = if helps {
+    "Start it on {day_names[choice.best]}: expected uncovered trips fall from "
+      + "{style.number(without.uncovered())} to {style.number(choice.winner().uncovered())}."
+  } else {
+    "No start leaves fewer trips uncovered."
+  }
+
+  title = "One extra {length}-day block (rule: {without.rule.name})"
+  section(title, week_header("Start"), rows) + "{advice}\n"
+}
