@@ -11,6 +11,10 @@ pub type Choice { pub readonly forecasts: List<Forecast>, pub readonly best: Siz
 
 fn Choice.new(take forecasts: List<Forecast>) -> Choice {
   require forecasts.size > 0
+  claim identical(result.forecasts, old forecasts)
+  claim every other in result.forecasts {
+    result.winner().uncovered().is_at_most(other.uncovered())
+  }
 
   best = find_least(forecasts.map(forecast => forecast.uncovered()))
   Choice { forecasts, best }
@@ -46,6 +50,11 @@ pub fn compare_starts(plan: Plan, rule: Rule, length: Length) -> Choice {
 
   var forecasts = List<Forecast>()
   for start in 0..days_in_week {
+    invariant forecasts.size == start
+    invariant every day in 0..start {
+      identical(forecasts[day], Forecast(plan.with_block(day, length), rule))
+    }
+
     forecasts.push(Forecast(plan.with_block(start, length), rule))
   }
 

@@ -1,6 +1,6 @@
 // Every state that the crew could be in at one moment, with the exact chance of each.
 import big { Nat }
-import ./crew { Crew }
+import ./crew { Crew, able }
 import ./fraction { Fraction, whole }
 import ./morning { Morning }
 import ./odds { Odds, expected, sum_of }
@@ -27,12 +27,12 @@ fn Weight.add_step(edit self, before: Weight, chance: Nat, is_clear: Bool) {
   }
 }
 
-spec fn mass(states: Map<Crew, Weight>) -> Int { states.values().sum(weight => weight.all.value()) }
+spec fn mass(weights: [Weight]) -> Int { weights.sum(weight => weight.all.value()) }
 
 // A state's chance is its weight divided by `total`.
 pub type Spread { states: Map<Crew, Weight>, total: Nat }
   // The chances add up to 1, so no way that the week could go is dropped or counted twice.
-  claim mass(@states) == @total.value() and @total.value() > 0
+  claim mass(@states.values()) == @total.value() and @total.value() > 0
 
 pub fn Spread.certain(crew: Crew) -> Spread {
   var states = Map<Crew, Weight>()
@@ -43,8 +43,11 @@ pub fn Spread.certain(crew: Crew) -> Spread {
 // Moves on to the morning of `today`.
 pub fn Spread.start_day(edit self, today: Day) {
   var next = Map<Crew, Weight>()
-  for crew, weight in @states {
-    edit merged = next.get_or_insert(crew.from_day(today), Weight.zero())
+  for at in 0..@states.size {
+    invariant mass(next.values()) == mass(@states.values()[..at])
+
+    weight = @states.value_at(at)
+    edit merged = next.get_or_insert(@states.key_at(at).from_day(today), Weight.zero())
     merged.all = merged.all.add(weight.all)
     merged.clear_today = merged.all
     merged.clear_week = merged.clear_week.add(weight.clear_week)
@@ -65,21 +68,48 @@ pub fn Spread.open(edit self, rule: Rule, today: Day, length: Length, odds: Odds
     == expected(odds.weights) * result.scale.value()
 
   var next = Map<Crew, Weight>(), by_room = List.filled(odds.weights.size, Nat.zero())
-  for before, weight in @states {
-    // Each number of openings is one more than the last, so the same crew is carried along.
-    var crew = copy before, covered = 0
-    for opened, chance in odds.weights {
-      if opened > 0 and rule.cover(edit crew, today, length) { covered += 1 }
-      if chance.is_zero() { continue }
-      next.get_or_insert(crew, Weight.zero()).add_step(weight, chance, covered == opened)
-    }
+  for at in 0..@states.size {
+    invariant sum_of(by_room) == mass(@states.values()[..at])
+    invariant mass(next.values()) == sum_of(by_room) * odds.total.value()
 
-    by_room[covered] = by_room[covered].add(weight.all)
+    weight = @states.value_at(at)
+    room = branch(edit next, @states.key_at(at), weight, rule, today, length, odds)
+    by_room[room] = by_room[room].add(weight.all)
   }
 
   @states = next
   @total = @total.mul(odds.total)
   Tally(odds, by_room)
+}
+
+// Adds to `next` what becomes of one state after each number of openings. Returns how many trips
+// are covered when the most open.
+fn branch(
+  edit next: Map<Crew, Weight>,
+  take crew: Crew,
+  weight: Weight,
+  rule: Rule,
+  today: Day,
+  length: Length,
+  odds: Odds,
+) -> Size {
+  claim result == min(able((old crew).groups, today, length), odds.weights.size - 1)
+  claim mass(next.values()) == mass((old next).values()) + weight.all.value() * odds.total.value()
+
+  // Each number of openings is one more than the last, so the same crew is carried along.
+  var covered = 0
+  for opened, chance in odds.weights {
+    invariant mass(next.values())
+      == mass((old next).values()) + weight.all.value() * sum_of(odds.weights[..opened])
+    invariant covered == min(able((old crew).groups, today, length), max(opened - 1, 0))
+    invariant covered + able(crew.groups, today, length) == able((old crew).groups, today, length)
+
+    if opened > 0 and rule.cover(edit crew, today, length) { covered += 1 }
+    if chance.is_zero() { continue }
+    next.get_or_insert(crew, Weight.zero()).add_step(weight, chance, covered == opened)
+  }
+
+  covered
 }
 
 // Returns the chance that every trip so far today has been covered.
