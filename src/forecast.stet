@@ -26,6 +26,14 @@ pub fn Forecast.new(plan: Plan, rule: Rule) -> Forecast {
   Forecast { rule, days }
 }
 
+// Two plans that differ only in the odds after `today` have the same forecast up to then.
+pub proof fn later_days_are_unseen(a: Plan, b: Plan, rule: Rule, today: Day) {
+  require a.blocks == b.blocks
+  require every day in 0..=today { a.days[day] == b.days[day] }
+
+  claim identical(Forecast(a, rule).days[today], Forecast(b, rule).days[today])
+}
+
 fn play_day(edit spread: Spread, rule: Rule, today: Day, demands: [Demand]) -> DayForecast {
   spread.start_day(today)
   morning = spread.morning(today)
