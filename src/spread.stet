@@ -1,11 +1,13 @@
 // Every state that the crew could be in at one moment, with the exact chance of each.
+part proofs/spread
+
 import big { Nat }
 import ./crew { Crew, able }
 import ./fraction { Fraction, whole }
 import ./morning { Morning }
-import ./odds { Odds, expected, sum_of }
+import ./odds { Odds, expected, expected_up_to, sum_of }
 import ./rules { Rule }
-import ./tally { Tally }
+import ./tally { Tally, covered_by }
 import ./week { Day, Length }
 
 // The chance of one state, and the parts of that chance in which no trip has gone uncovered today,
@@ -62,19 +64,38 @@ pub fn Spread.morning(self, today: Day) -> Morning {
   morning
 }
 
+// Adds up, by each state's weight, the trips that are covered if everybody who could take one does.
+spec fn coverable(states: [MapEntry<Crew, Weight>], today: Day, length: Length, odds: Odds) -> Int {
+  states.sum(state => {
+    state.value.all.value() * expected_up_to(odds.weights, able(state.key.groups, today, length))
+  })
+}
+
 // Opens today's trips of one length, in every number that the odds allow, and fills them by `rule`.
 pub fn Spread.open(edit self, rule: Rule, today: Day, length: Length, odds: Odds) -> Tally {
   claim result.openings.value() * odds.total.value()
     == expected(odds.weights) * result.scale.value()
+  claim result.scale.value() == (old @total).value() * odds.total.value()
+  claim result.covered.value() == coverable((old @states).entry_list(), today, length, odds)
 
   var next = Map<Crew, Weight>(), by_room = List.filled(odds.weights.size, Nat.zero())
+  proof no_weight_covers_nothing(by_room, odds.weights)
   for at in 0..@states.size {
     invariant sum_of(by_room) == mass(@states.values()[..at])
     invariant mass(next.values()) == sum_of(by_room) * odds.total.value()
+    invariant covered_by(by_room, odds.weights)
+      == coverable(@states.entry_list()[..at], today, length, odds)
 
     weight = @states.value_at(at)
     room = branch(edit next, @states.key_at(at), weight, rule, today, length, odds)
+    spec before = by_room
     by_room[room] = by_room[room].add(weight.all)
+    proof one_weight_changes(before, room, by_room[room], odds.weights)
+    proof spare_people_cover_nothing(
+      odds.weights,
+      room,
+      able(@states.key_at(at).groups, today, length),
+    )
   }
 
   @states = next

@@ -1,7 +1,7 @@
 // Expected numbers of trips: how many open, and how many of those are covered.
 import big { Nat }
 import ./fraction { Fraction, common_factors, whole }
-import ./odds { Odds, add_up, expected, sum_of }
+import ./odds { Odds, add_up, expected, expected_up_to, sum_of }
 
 // Each number is a multiple of `1 / scale`.
 pub type Tally {
@@ -17,10 +17,20 @@ pub fn Tally.empty() -> Tally {
   Tally { openings: Nat.zero(), covered: Nat.zero(), uncovered: Nat.zero(), scale: whole(1) }
 }
 
+// Adds up the trips that are covered for each amount of room, by its weight.
+pub spec fn covered_by(by_room: [Nat], weights: [Nat]) -> Int {
+  last = by_room.last() else return 0
+  room = by_room.size - 1
+  covered_by(by_room[..room], weights) + last.value() * expected_up_to(weights, room)
+}
+
 // Tallies the trips of one length on one day. `by_room[n]` is in proportion to the chance that the
 // crew has room for `n` of them.
 pub fn Tally.new(odds: Odds, by_room: [Nat]) -> Tally {
   proved require sum_of(by_room) > 0
+
+  claim result.scale.value() == sum_of(by_room) * odds.total.value()
+  claim result.covered.value() == covered_by(by_room, odds.weights)
 
   // The openings are what the odds say, whatever the crew does.
   claim result.openings.value() * odds.total.value()
