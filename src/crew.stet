@@ -25,7 +25,7 @@ pub fn Crew.new(blocks: [Group]) -> Crew {
   crew
 }
 
-pub fn Crew.add(edit self, group: Group) {
+fn Crew.add(edit self, group: Group) {
   claim every day: Day, length: Length {
     able(@groups, day, length)
       == able(old @groups, day, length)

@@ -10,6 +10,8 @@ const two_people = """
   trips Tue 2-day 2/3 1/3
   """
 
+const small_base: [u8] = embed "../examples/small-base.txt"
+
 fn with_tool(scene: fn()) { scenarios.run(main, autostart: false, scene) }
 
 // Returns the lines of the report's section that has this title, with single spaces in them.
@@ -126,5 +128,15 @@ test "a plan that can't be used is refused" with scenarios {
 
     expect run_command("- --extra 0", input: two_people).exit_code == 2
     expect run_command("- --rule fair", input: two_people).exit_code == 2
+  })
+}
+
+test "the README's example" with scenarios {
+  scenarios.run(main, autostart: false, files: [("base", small_base.utf8_lossy())], () => {
+    report = run_command("base").stdout
+    expect report.contains("\nWeek    8.7500   8.4552     0.2948              79.99%\n")
+    expect report.ends_with(
+      "Start it on Thu: expected uncovered trips fall from 0.2948 to 0.0814.\n"
+    )
   })
 }

@@ -1,0 +1,30 @@
+#!/bin/sh
+# Runs the built program, $PROGRAM, on a base of some size and on the largest numbers it accepts.
+set -eu
+
+expect_line() {
+  tr -s ' ' < out | grep -qE -- "^$1" || { echo "expected '$1' in:"; cat out; exit 1; }
+}
+
+# 33 people, and up to three trips of each of four lengths on every day.
+for day in Mon Tue Wed Thu Fri Sat Sun; do echo "block $day 5-day x3"; done > busy
+for length in 1 2 3 4; do
+  echo "block Mon $length-day x3"
+  echo "trips Mon-Sun $length-day 41% 33% 19% 7%"
+done >> busy
+
+"$PROGRAM" busy > out
+expect_line 'Week 25.7600 25.6119 0.1481 '  # 28 draws of 0.92 trips each.
+expect_line 'Start it on Wed: expected uncovered trips fall from 0.1481 to 0.0665.$'
+
+most=4294967295
+printf '%s\n' "block Sun $most-day x$most" "block Sun $most-day x$most" \
+  "trips Sat-Sun $most-day 0 1" | "$PROGRAM" - --exact > out
+expect_line 'Week 2 1 1 0$'
+expect_line 'Sun 8589934590 8589934590$'
+expect_line 'Start it on Sat: expected uncovered trips fall from 1 to 0.$'
+
+code=0
+echo "block Sun 4294967296-day" | "$PROGRAM" - > out 2>&1 || code=$?
+[ "$code" = 2 ]
+expect_line 'standby: line 1: expected a length'
