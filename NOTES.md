@@ -23,3 +23,16 @@
 - A day's openings are all known that morning. A trip that isn't covered on its day is lost, and
   doesn't wait for the next.
 - Each block is a separate set of people. Two blocks in a row aren't joined for one long trip.
+- Only trips that open from Monday to Sunday count, so an extra block gets no credit for its days
+  in the next week. It's for one person, and starts on one of those seven days.
+- The extra block is as long as the plan's longest block or trip, unless `--extra` says otherwise.
+  The rules aren't compared again once it's added.
+- All that tie exactly are marked "best", and the first is the one that's picked. If no start leaves
+  fewer trips uncovered than having no extra block, none is recommended.
+- Numbers are rounded to four places, and a half goes up. Covered trips are printed as the rounded
+  openings less the rounded uncovered trips, so that a row adds up. A column may miss its total in
+  the last place.
+- A chance is printed as 0.00% or 100.00% only if it's exactly that. A share is "-" where no trip of
+  that length can open.
+- A plan is refused if it has no trips line, or gives odds twice for one day and length. A plan with
+  no blocks is accepted. A length or a number of people has to fit in 32 bits.
