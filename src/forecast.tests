@@ -1,5 +1,9 @@
+import arrays
 import ./crew { Group }
-import ./model { Block, Blocks, Draw, Draws, SmallDay, Trip, all_weeks, average, usable }
+import ./model {
+  Block, Blocks, BusyDay, BusyWeek, Draw, Draws, SmallDay, Trip, all_weeks, average, busy_base,
+  usable,
+}
 import ./odds { Odds }
 import ./week { Window }
 
@@ -63,6 +67,28 @@ test "so it does in a crowded week, where each rule gives a different answer" {
   for rule in Rule.all { expect_as_in_model(blocks, draws, rule) }
   answers = Rule.all.map(rule => Forecast(plan_of(blocks, draws), rule).uncovered().exact_text())
   expect Set.of(answers).size == Rule.all.size
+}
+
+test "so it does at a base that's busy on all seven days" (week: BusyWeek, rule: Rule) {
+  (blocks, draws) = busy_base(week)
+  expect_as_in_model(blocks, draws, rule)
+}
+
+test "so it does where every day may or may not run short, and the rules all differ" {
+  day = BusyDay {
+    blocks: [(4, 1), (4, 1)],
+    sure: [0, 1, 0, 1],
+    in_doubt: 1,
+    more: 2,
+    shares: [2, 1],
+  }
+
+  (blocks, draws) =
+    busy_base(arrays.map([4, 3, 2, 2, 4, 2, 4], length => BusyDay { ..day, in_doubt: length }))
+  forecasts = Rule.all.map(rule => Forecast(plan_of(blocks, draws), rule))
+  for rule in Rule.all { expect_as_in_model(blocks, draws, rule) }
+  expect Set.of(forecasts.map(forecast => forecast.uncovered().exact_text())).size == Rule.all.size
+  expect forecasts[0].days.all(each => each.all_covered.exact_text().contains("/"))
 }
 
 test "odds for later days change nothing on earlier ones" (

@@ -9,21 +9,57 @@ pub type Share = Int where 0 <= it <= 3
 
 pub data Block { start: SmallDay, days: BlockLength, people: Few }
 
-// No trip, one trip or two trips open, in proportion to `shares`.
-pub data Draw { day: SmallDay, length: SmallLength, shares: [Share; 3] }
+// No trip opens, or one does, or two do, and so on, in proportion to `shares`.
+pub data Draw { day: SmallDay, length: SmallLength, shares: List<Share> }
+
+pub data SmallDraw { day: SmallDay, length: SmallLength, shares: [Share; 3] }
 
 pub type Blocks = List<Block> where it.size <= 6
-pub type Draws = List<Draw> where it.size <= 6
+pub type Draws = List<SmallDraw> where it.size <= 6
 
 // Leaves out draws that can't be given to the program: repeats, and those with no chances at all.
-pub fn usable(draws: [Draw]) -> List<Draw> {
+pub fn usable(draws: [SmallDraw]) -> List<Draw> {
   var kept = List<Draw>()
   for draw in draws {
     is_repeat = kept.any(other => other.day == draw.day and other.length == draw.length)
-    if draw.shares.sum() > 0 and not is_repeat { kept.push(draw) }
+    if draw.shares.sum() > 0 and not is_repeat {
+      kept.push(Draw { day: draw.day, length: draw.length, shares: copy draw.shares[..] })
+    }
   }
 
   kept
+}
+
+// A day on which two blocks start, and up to five trips of each length open. Only one length is in
+// doubt, so a week of these has 28 draws but just 128 ways to go.
+pub data BusyDay {
+  blocks: [(BlockLength, Few); 2],
+  sure: [Share; 4],       // How many trips of each length open, at least.
+  in_doubt: SmallLength,  // The length of which more may open.
+  more: Few,
+  shares: [Few; 2],  // The odds that those don't open, and that they do.
+}
+
+pub type BusyWeek = [BusyDay; 7]
+
+pub fn busy_base(week: BusyWeek) -> (List<Block>, List<Draw>) {
+  var blocks = List<Block>(), draws = List<Draw>()
+  for day, busy in week {
+    for (days, people) in busy.blocks { blocks.push(Block { start: day, days, people }) }
+    for length in 1..=4 {
+      var shares = List<Share>()
+      shares.grow_by(busy.sure[length - 1], 0)
+      shares.push(busy.shares[0])
+      if length == busy.in_doubt {
+        shares.grow_by(busy.more - 1, 0)
+        shares.push(busy.shares[1])
+      }
+
+      draws.push(Draw { day, length, shares })
+    }
+  }
+
+  (blocks, draws)
 }
 
 pub data Trip { day: Int, length: Int }
