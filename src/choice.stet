@@ -16,6 +16,11 @@ fn Choice.new(take forecasts: List<Forecast>) -> Choice {
     result.winner().uncovered().is_at_most(other.uncovered())
   }
 
+  // A tie goes to the first.
+  claim every other in result.forecasts[..result.best] {
+    not other.uncovered().is_at_most(result.winner().uncovered())
+  }
+
   best = find_least(forecasts.map(forecast => forecast.uncovered()))
   Choice { forecasts, best }
 }
@@ -27,8 +32,11 @@ pub fn Choice.is_best(self, at: Size) -> Bool {
   @forecasts[at].uncovered().compare(@winner().uncovered()) == 0
 }
 
-// The forecasts are in the order of `Rule.all`.
 pub fn compare_rules(plan: Plan) -> Choice {
+  // Each rule's forecast is at that rule's position.
+  claim result.forecasts.size == Rule.all.size
+  claim every rule: Rule { identical(result.forecasts[Int(rule)], Forecast(plan, rule)) }
+
   claim every rule: Rule {
     result.winner().uncovered().is_at_most(Forecast(plan, rule).uncovered())
   }
@@ -41,6 +49,10 @@ pub fn compare_rules(plan: Plan) -> Choice {
 // Tries one extra block on each day. The forecasts are in the order of their starts, from Monday.
 pub fn compare_starts(plan: Plan, rule: Rule, length: Length) -> Choice {
   claim result.forecasts.size == days_in_week
+  claim every start: Day {
+    identical(result.forecasts[start], Forecast(plan.with_block(start, length), rule))
+  }
+
   claim identical(result.winner(), Forecast(plan.with_block(result.best, length), rule))
   claim every start: Day {
     result.winner()

@@ -21,6 +21,8 @@ pub data DayForecast {
 pub data Forecast { rule: Rule, days: List<DayForecast> } where days.size == days_in_week
 
 pub fn Forecast.new(plan: Plan, rule: Rule) -> Forecast {
+  claim result.rule == rule
+
   var spread = Spread.certain(Crew(plan.blocks)), days = List<DayForecast>()
   for today, demands in plan.days { days.push(play_day(edit spread, rule, today, demands)) }
   Forecast { rule, days }

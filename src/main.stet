@@ -2,6 +2,7 @@ import cli
 import io
 import system
 import ./choice { compare_rules, compare_starts }
+import ./forecast { Forecast }
 import ./parse { parse_plan }
 import ./plan { Plan }
 import ./report { Style }
@@ -21,6 +22,18 @@ data Options {
 Options is cli.Cli { plan as "PLAN", rule as "--rule", extra as "--extra DAYS" }
 
 fn full_report(plan: Plan, rule: Rule?, extra: Length, style: Style) -> Text {
+  // The report is on the rule that was named, or else on the best.
+  claim before report.trips_by_day(forecast, _) {
+    identical(forecast, Forecast(plan, rule else compare_rules(plan).winner().rule))
+  }
+
+  // The extra block is tried on the same plan under that rule, and is set beside that forecast.
+  claim before report.starts_compared(without, starts, length, _) {
+    identical(without, Forecast(plan, rule else compare_rules(plan).winner().rule))
+      and identical(starts, compare_starts(plan, without.rule, extra))
+      and length == extra
+  }
+
   by_rule = compare_rules(plan)
   shown = by_rule.forecasts[if rule is some(named) { Int(named) } else { by_rule.best }]
   sections = [
