@@ -1,8 +1,11 @@
 // Exact fractions that aren't negative, and how they're printed.
 import big { Nat }
+import ./ratio { Ratio }
 
 // It isn't kept in lowest terms, so use `compare` in place of `==`.
 pub data Fraction { top: Nat, bottom: Nat } where not bottom.is_zero()
+
+pub spec fn Fraction.value(self) -> Ratio { Ratio(@top.value(), @bottom.value()) }
 
 pub fn whole(n: Int) -> Nat {
   require n >= 0
