@@ -1,8 +1,11 @@
 // Plays out a week under one rule, in every way that it could go.
+part proofs/forecast
+
 import ./crew { Crew }
 import ./fraction { Fraction }
 import ./morning { Morning }
 import ./plan { Demand, Plan }
+import ./ratio { Ratio, sum_goes_on, sums_join }
 import ./rules { Rule }
 import ./spread { Spread }
 import ./tally { Tally }
@@ -53,18 +56,58 @@ fn play_day(edit spread: Spread, rule: Rule, today: Day, demands: [Demand]) -> D
   }
 }
 
-pub fn total(outcomes: [Outcome]) -> Tally { Tally.sum(outcomes.map(outcome => outcome.tally)) }
+pub spec fn opened_in(outcomes: [Outcome]) -> Ratio {
+  Ratio.sum(outcomes.map(outcome => outcome.tally.opened()))
+}
 
-pub fn Forecast.outcomes(self) -> List<Outcome> { @days.flat_map(day => day.outcomes) }
+pub spec fn lost_in(outcomes: [Outcome]) -> Ratio {
+  Ratio.sum(outcomes.map(outcome => outcome.tally.lost()))
+}
+
+pub fn total(outcomes: [Outcome]) -> Tally {
+  claim result.opened().equals(opened_in(outcomes))
+  claim result.lost().equals(lost_in(outcomes))
+
+  Tally.sum(outcomes.map(outcome => outcome.tally))
+}
+
+pub fn Forecast.outcomes(self) -> List<Outcome> {
+  // The week's trips add up to the same as its days' do.
+  claim opened_in(result) == Ratio.sum(@days.map(day => opened_in(day.outcomes)))
+  claim lost_in(result) == Ratio.sum(@days.map(day => lost_in(day.outcomes)))
+
+  proof days_add_up(@days)
+  @days.flat_map(day => day.outcomes)
+}
 
 // Returns the expected number of uncovered trips in the week.
-pub fn Forecast.uncovered(self) -> Fraction { total(@outcomes()).expected_uncovered() }
+pub fn Forecast.uncovered(self) -> Fraction {
+  claim result.value().equals(Ratio.sum(@days.map(day => lost_in(day.outcomes))))
+
+  total(@outcomes()).expected_uncovered()
+}
+
+spec fn Outcome.days_lost(self) -> Ratio {
+  Ratio(@tally.lost().top * @length, @tally.lost().bottom)
+}
 
 // Returns the expected total length of the week's uncovered trips.
 pub fn Forecast.uncovered_days(self) -> Fraction {
+  claim result.value().equals(Ratio.sum(@outcomes().map(outcome => outcome.days_lost())))
+
+  outcomes = @outcomes()
   var sum = Fraction(0)
-  for outcome in @outcomes() {
+  for done, outcome in outcomes {
+    invariant sum.value().equals(Ratio.sum(outcomes[..done].map(each => each.days_lost())))
+
+    spec before = sum
     sum = sum.add(outcome.tally.expected_uncovered().times(outcome.length))
+    proof sum_goes_on(
+      outcomes[..done].map(each => each.days_lost()),
+      outcome.days_lost(),
+      before.value(),
+      sum.value(),
+    )
   }
 
   sum

@@ -39,6 +39,8 @@ pub fn common_factors(a: Nat, b: Nat) -> (Nat, Nat) {
 }
 
 pub fn Fraction.add(self, other: Fraction) -> Fraction {
+  claim result.value().equals(@value().plus(other.value()))
+
   (ours, theirs) = common_factors(@bottom, other.bottom)
   Fraction { top: @top.mul(ours).add(other.top.mul(theirs)), bottom: @bottom.mul(ours) }
 }

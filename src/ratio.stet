@@ -27,3 +27,9 @@ pub proof fn sum_goes_on(ratios: [Ratio], next: Ratio, sum: Ratio, new_sum: Rati
   require sum.equals(Ratio.sum(ratios)), new_sum.equals(sum.plus(next))
   claim new_sum.equals(Ratio.sum(ratios + [next]))
 }
+
+pub proof fn sums_join(a: [Ratio], b: [Ratio]) {
+  claim Ratio.sum(a + b) == Ratio.sum(a).plus(Ratio.sum(b))
+
+  if b.size > 0 { sums_join(a, b[..b.size - 1]) }
+}

@@ -2,6 +2,7 @@
 import big { Nat }
 import ./fraction { Fraction, common_factors, whole }
 import ./odds { Odds, add_up, expected, expected_up_to, sum_of }
+import ./ratio { Ratio, sum_goes_on }
 
 // Each number is a multiple of `1 / scale`.
 pub type Tally {
@@ -55,15 +56,12 @@ pub fn Tally.new(odds: Odds, by_room: [Nat]) -> Tally {
   }
 }
 
-// Whether `sum / sum_scale` is `a / a_scale + b / b_scale`.
-spec fn is_sum(sum: Nat, sum_scale: Nat, a: Nat, a_scale: Nat, b: Nat, b_scale: Nat) -> Bool {
-  sum.value() * a_scale.value() * b_scale.value()
-    == (a.value() * b_scale.value() + b.value() * a_scale.value()) * sum_scale.value()
-}
+pub spec fn Tally.opened(self) -> Ratio { Ratio(@openings.value(), @scale.value()) }
+pub spec fn Tally.lost(self) -> Ratio { Ratio(@uncovered.value(), @scale.value()) }
 
 pub fn Tally.add(self, other: Tally) -> Tally {
-  claim is_sum(result.openings, result.scale, @openings, @scale, other.openings, other.scale)
-  claim is_sum(result.uncovered, result.scale, @uncovered, @scale, other.uncovered, other.scale)
+  claim result.opened().equals(@opened().plus(other.opened()))
+  claim result.lost().equals(@lost().plus(other.lost()))
 
   (ours, theirs) = common_factors(@scale, other.scale)
   Tally {
@@ -75,8 +73,30 @@ pub fn Tally.add(self, other: Tally) -> Tally {
 }
 
 pub fn Tally.sum(tallies: [Tally]) -> Tally {
+  claim result.opened().equals(Ratio.sum(tallies.map(tally => tally.opened())))
+  claim result.lost().equals(Ratio.sum(tallies.map(tally => tally.lost())))
+
   var sum = Tally.empty()
-  for tally in tallies { sum = sum.add(tally) }
+  for done, tally in tallies {
+    invariant sum.opened().equals(Ratio.sum(tallies[..done].map(each => each.opened())))
+    invariant sum.lost().equals(Ratio.sum(tallies[..done].map(each => each.lost())))
+
+    spec before = sum
+    sum = sum.add(tally)
+    proof sum_goes_on(
+      tallies[..done].map(each => each.opened()),
+      tally.opened(),
+      before.opened(),
+      sum.opened(),
+    )
+    proof sum_goes_on(
+      tallies[..done].map(each => each.lost()),
+      tally.lost(),
+      before.lost(),
+      sum.lost(),
+    )
+  }
+
   sum
 }
 
