@@ -1,7 +1,8 @@
 // The assignment rules. A rule is told who is on standby and which trip has opened, and nothing
 // about later days.
 import ./crew { Crew, able }
-import ./week { Day, Length }
+import ./roster { Trip, are_alike, give, people_of }
+import ./week { Day, Length, Window }
 
 pub table Rule | summary: Str {
   tightest     | "longest trip first, to the person with the fewest days left"
@@ -15,6 +16,16 @@ pub fn Rule.turn(self, length: Length) -> Int {
   match self {
     :tightest | :roomiest | :matching => -length
     :shortest => length
+  }
+}
+
+// Whether the rule would rather take somebody from `a` than from `b`, for a trip that both can
+// hold, and that's over on the morning of `back`.
+pub spec fn Rule.prefers(self, a: Window, b: Window, back: Int) -> Bool {
+  match self {
+    :tightest | :shortest => a.end < b.end
+    :roomiest => a.end > b.end
+    :matching => b.end != back and (a.end == back or a.end > b.end)
   }
 }
 
@@ -36,8 +47,27 @@ fn Rule.choose(self, crew: Crew, today: Day, length: Length) -> Size? {
 
   claim (result is none) == every group in crew.groups { not group.window.holds(today, length) }
 
+  // The rule prefers nobody else who could take it.
+  claim if result is some(at) {
+    every other in crew.groups {
+      not (other.window.holds(today, length)
+        and @prefers(other.window, crew.groups[at].window, today + length))
+    }
+  }
+
   var best: Size? = none, best_rank = 0
   for at, group in crew.groups {
+    invariant if best is some(chosen) {
+      chosen < at and best_rank == @rank(crew.groups[chosen].window.end - today - length)
+    }
+
+    invariant every other in crew.groups[..at] {
+      if other.window.holds(today, length) {
+        best is some(chosen)
+          and not @prefers(other.window, crew.groups[chosen].window, today + length)
+      }
+    }
+
     if not group.window.holds(today, length) { continue }
     rank = @rank(group.window.end - today - length)
     if best is none or rank < best_rank { (best, best_rank) = (at, rank) }
@@ -61,7 +91,21 @@ pub fn Rule.cover(self, edit crew: Crew, today: Day, length: Length) -> Bool {
     }
   }
 
+  // The crew is left as if the trip had gone in the diary of the person whom the rule prefers.
+  claim are_alike(
+    people_of(crew.groups),
+    give(people_of(old crew.groups), self, Trip { day: today, length }),
+    today,
+  )
+
+  spec trip = Trip { day: today, length }
+  spec before = crew.groups
+  proof roster.groups_count_their_people(before)
+  proof roster.giving_needs_a_taker(people_of(before), self, trip)
   at = @choose(crew, today, length) else return false
+  proof roster.best_group_is_preferred(before, self, trip, at)
+  proof roster.giving_takes_one_away(people_of(before), self, trip, before[at].window)
   crew.assign(at, today, length)
+  proof roster.groups_count_their_people(crew.groups)
   true
 }

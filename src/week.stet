@@ -5,11 +5,13 @@ pub const days_in_week = 7
 // A day of the week, from 0 for Monday.
 pub type Day = Int where 0 <= it < days_in_week
 
+pub const max_length = 0xffff_ffff
+
 // The length of a trip or a block, in days.
-pub type Length = Int where 1 <= it <= 0xffff_ffff
+pub type Length = Int where 1 <= it <= max_length
 
 // The days from `first` up to but not including `end`, which may be after the week is over.
-pub data Window { first: Day, end: Int } where first < end
+pub data Window { first: Day, end: Int } where first < end <= first + max_length
 
 pub fn Window.new(first: Day, length: Length) -> Window { Window { first, end: first + length } }
 

@@ -1,0 +1,141 @@
+// Lemmas that tie a crew's counts to its people.
+part of roster
+
+proof fn copies_are_the_same(person: Person, count: Int, day: Int, length: Int) {
+  require count >= 0
+  claim takers(copies(person, count), day, length)
+    == if person.can_take(day, length) { count } else { 0 }
+}
+
+pub proof fn groups_count_their_people(groups: [Group]) {
+  claim every day: Day, length: Length {
+    takers(people_of(groups), day, length) == able(groups, day, length)
+  }
+
+  if groups.last() is some(last) {
+    groups_count_their_people(groups[..groups.size - 1])
+    prove every day: Day, length: Length {
+      takers(people_of(groups), day, length) == able(groups, day, length)
+    } by {
+      copies_are_the_same(Person { block: last.window, trips: [] }, last.people, day, length)
+    }
+  }
+}
+
+// How many are free on `day`, and have a block that ends just then.
+pub spec fn ending(people: [Person], day: Int, end: Int) -> Int {
+  people.count(person => person.can_take(day, 1) and person.block.end == end)
+}
+
+pub proof fn ending_from_takers(people: [Person], day: Day, length: Int) {
+  require length >= 1
+  claim ending(people, day, day + length)
+    == takers(people, day, length) - takers(people, day, length + 1)
+  claim if length > max_length { takers(people, day, length) == 0 }
+}
+
+pub proof fn alike_end_alike(a: [Person], b: [Person], day: Day, length: Length) {
+  require are_alike(a, b, day)
+  claim ending(a, day, day + length) == ending(b, day, day + length)
+
+  ending_from_takers(a, day, length)
+  ending_from_takers(b, day, length)
+  ending_from_takers(a, day, length + 1)
+  ending_from_takers(b, day, length + 1)
+  if length < max_length {
+    prove takers(a, day, length + 1) == takers(b, day, length + 1)
+  }
+}
+
+// Whether the rule would give the trip to somebody whose block ends when this one does.
+pub spec fn is_preferred(people: [Person], rule: Rule, trip: Trip, block: Window) -> Bool {
+  trip.day + trip.length <= block.end
+    and ending(people, trip.day, block.end) > 0
+    and every other in people {
+      not (other.can_take(trip.day, trip.length)
+        and rule.prefers(other.block, block, trip.day + trip.length))
+    }
+}
+
+pub proof fn giving_takes_one_away(people: [Person], rule: Rule, trip: Trip, block: Window) {
+  require is_preferred(people, rule, trip, block)
+  claim every day: Day, length: Length {
+    if day >= trip.day {
+      takers(give(people, rule, trip), day, length)
+        == takers(people, day, length)
+          - if trip.lasts(day) and day + length <= block.end { 1 } else { 0 }
+    }
+  }
+
+  prove any person in people {
+    person.can_take(trip.day, 1) and person.block.end == block.end
+  }
+
+  prove pick(people, rule, trip) is some(at) and people[at].block.end == block.end
+}
+
+pub proof fn giving_needs_a_taker(people: [Person], rule: Rule, trip: Trip) {
+  claim if takers(people, trip.day, trip.length) == 0 { give(people, rule, trip) == people }
+}
+
+pub proof fn giving_keeps_alike(a: [Person], b: [Person], rule: Rule, trip: Trip) {
+  require are_alike(a, b, trip.day)
+  claim are_alike(give(a, rule, trip), give(b, rule, trip), trip.day)
+
+  prove takers(a, trip.day, trip.length) == takers(b, trip.day, trip.length)
+
+  if pick(a, rule, trip) is some(at) {
+    block = a[at].block
+    prove is_preferred(a, rule, trip, block)
+    alike_end_alike(a, b, trip.day, block.end - trip.day)
+    prove every other in b {
+      if other.can_take(trip.day, trip.length) {
+        not rule.prefers(other.block, block, trip.day + trip.length)
+      }
+    } by {
+      alike_end_alike(a, b, trip.day, other.block.end - trip.day)
+      prove ending(b, trip.day, other.block.end) > 0
+      prove any twin in a {
+        twin.can_take(trip.day, 1) and twin.block.end == other.block.end
+      }
+    }
+
+    giving_takes_one_away(a, rule, trip, block)
+    giving_takes_one_away(b, rule, trip, block)
+  } else {
+    giving_needs_a_taker(b, rule, trip)
+  }
+}
+
+proof fn people_come_from_groups(groups: [Group]) {
+  claim every person in people_of(groups) {
+    person.trips.is_empty() and any group in groups { group.window == person.block }
+  }
+
+  claim every group in groups {
+    people_of(groups).has(Person { block: group.window, trips: [] })
+  }
+
+  if groups.last() is some(last) {
+    people_come_from_groups(groups[..groups.size - 1])
+    copies_have_just(Person { block: last.window, trips: [] }, last.people)
+  }
+}
+
+proof fn copies_have_just(person: Person, count: Int) {
+  require count >= 0
+  claim copies(person, count).size == count
+  claim every each in copies(person, count) { each == person }
+}
+
+pub proof fn best_group_is_preferred(groups: [Group], rule: Rule, trip: Trip, at: Size) {
+  require at < groups.size and groups[at].window.holds(trip.day, trip.length)
+  require every other in groups {
+    not (other.window.holds(trip.day, trip.length)
+      and rule.prefers(other.window, groups[at].window, trip.day + trip.length))
+  }
+
+  claim is_preferred(people_of(groups), rule, trip, groups[at].window)
+
+  people_come_from_groups(groups)
+}
