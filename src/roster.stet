@@ -73,7 +73,7 @@ pub spec fn give(people: [Person], rule: Rule, trip: Trip) -> [Person] {
 
 // Whether as many of each could take any trip from `today` on. Who they are, and what they flew
 // before, may differ.
-pub spec fn are_alike(a: [Person], b: [Person], today: Day) -> Bool {
+pub spec fn are_alike(a: [Person], b: [Person], today: Int) -> Bool {
   every day: Day, length: Length {
     if day >= today { takers(a, day, length) == takers(b, day, length) }
   }

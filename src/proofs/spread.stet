@@ -1,4 +1,4 @@
-// Lemmas for the claim about how many trips `Spread.open` covers.
+// Lemmas for the claims about how many trips a spread covers, and the history that it follows.
 part of spread
 
 proof fn no_weight_covers_nothing(by_room: [Nat], weights: [Nat]) {
@@ -16,5 +16,157 @@ proof fn one_weight_changes(by_room: [Nat], room: Int, weight: Nat, weights: [Na
 proof fn spare_people_cover_nothing(weights: [Nat], room: Int, people: Int) {
   claim if min(room, weights.size - 1) == min(people, weights.size - 1) {
     expected_up_to(weights, room) == expected_up_to(weights, people)
+  }
+}
+
+proof fn the_past_is_not_missed(trimmed: Crew, crew: Crew, today: Day) {
+  require every day: Day, length: Length {
+    if day >= today {
+      able(trimmed.groups, day, length) == able(crew.groups, day, length)
+    }
+  }
+
+  claim every rule: Rule, question: Question {
+    if question.is_from(today) {
+      weigh(people_of(trimmed.groups), rule, question)
+        == weigh(people_of(crew.groups), rule, question)
+    }
+  } by {
+    roster.groups_count_their_people(trimmed.groups)
+    roster.groups_count_their_people(crew.groups)
+    history.alike_weigh_the_same(
+      people_of(trimmed.groups),
+      people_of(crew.groups),
+      rule,
+      today,
+      question,
+    )
+  }
+}
+
+proof fn one_more_opening(
+  people: [roster.Person],
+  left: [roster.Person],
+  rule: Rule,
+  draw: Draw,
+  opened: Int,
+) {
+  require 0 <= opened < draw.odds.weights.size
+  require are_alike(left, give_all(people, rule, draw.trip, opened), draw.trip.day)
+  claim every later: Question {
+    if later.is_from(draw.trip.day) {
+      weigh_openings(people, rule, draw, opened + 1, later)
+        == weigh_openings(people, rule, draw, opened, later)
+          + if opened > takers(people, draw.trip.day, draw.trip.length)
+              and later.is_spoiled_on(draw.trip.day) {
+                0
+              } else {
+                draw.odds.weights[opened].value() * weigh(left, rule, later)
+              }
+    }
+  } by {
+    history.alike_weigh_the_same(
+      left,
+      give_all(people, rule, draw.trip, opened),
+      rule,
+      draw.trip.day,
+      later,
+    )
+  }
+}
+
+proof fn one_more_draw(before: Spread, after: Spread, rule: Rule, draw: Draw) {
+  spec today = draw.trip.day
+
+  require after.total.value() == before.total.value() * draw.odds.total.value()
+  require every later: Question {
+    if later.is_from(today) {
+      outlook(after.states.entry_list(), rule, today, later)
+        == outlook(before.states.entry_list(), rule, today, later.after([draw]))
+    }
+  }
+
+  claim every past: History {
+    if past.rule == rule and before.follows(past, today) { after.follows(past.then([draw]), today) }
+  } by {
+    prove every later: Question {
+      if later.is_from(today) {
+        outlook(after.states.entry_list(), rule, today, later)
+          == weigh(past.people, rule, later.after(past.draws + [draw]))
+      }
+    } by {
+      history.first_draw_is_weighed(past.people, rule, draw, later)
+      prove later.after([draw]).after(past.draws) == later.after(past.draws + [draw])
+    }
+  }
+}
+
+proof fn coverable_is_outlook(
+  states: [MapEntry<Crew, Weight>],
+  rule: Rule,
+  today: Day,
+  length: Length,
+  odds: Odds,
+) {
+  claim coverable(states, today, length, odds) == outlook(states, rule, today, Question {
+    draws: [],
+    day: today,
+    subject: :covered(length, odds),
+  })
+
+  prove every state in states {
+    takers(people_of(state.key.groups), today, length) == able(state.key.groups, today, length)
+  } by {
+    roster.groups_count_their_people(state.key.groups)
+  }
+}
+
+// What a step that has this chance brings to its state, for one question.
+spec fn brought(from: Weight, day: Int, chance: Int, is_clear: Bool, question: Question) -> Int {
+  if is_clear or not question.is_spoiled_on(day) {
+    from.unspoiled(question, day) * chance
+  } else {
+    0
+  }
+}
+
+proof fn one_state_grows(
+  before: [MapEntry<Crew, Weight>],
+  after: [MapEntry<Crew, Weight>],
+  crew: Crew,
+  weight: Weight,
+  today: Int,
+  from: Weight,
+  day: Int,
+  chance: Int,
+  is_clear: Bool,
+) {
+  require after == map_with_entry(before, crew, weight)
+  require every question: Question {
+    if question.is_from(today) {
+      weight.unspoiled(question, today)
+        == (map_get(before, crew)?.unspoiled(question, today) else 0)
+          + brought(from, day, chance, is_clear, question)
+    }
+  }
+
+  claim every rule: Rule, question: Question {
+    if question.is_from(today) {
+      outlook(after, rule, today, question)
+        == outlook(before, rule, today, question)
+          + brought(from, day, chance, is_clear, question) * weigh(
+            people_of(crew.groups),
+            rule,
+            question,
+          )
+    }
+  } by {
+    map_sum_with(
+      before,
+      crew,
+      weight,
+      state => state.value.unspoiled(question, today)
+        * weigh(people_of(state.key.groups), rule, question),
+    )
   }
 }

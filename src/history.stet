@@ -1,0 +1,105 @@
+// What the odds mean: every way that the week could go is played out on a roster, person by person,
+// and weighed by its chance. None of this is built. Forecasts are proved to give the same numbers.
+part proofs/history
+
+import ./odds { Odds, expected_up_to }
+import ./ratio { Ratio }
+import ./roster { Person, Trip, are_alike, give, takers }
+import ./rules { Rule }
+import ./week { Day, Length }
+
+// Some number of these trips open, by these odds.
+pub spec data Draw { trip: Trip, odds: Odds }
+
+pub spec fn draw_of(day: Day, length: Length, odds: Odds) -> Draw {
+  Draw { trip: Trip { day, length }, odds }
+}
+
+// A number that depends on how the week has gone. One that's true or false counts as 1 or 0.
+pub spec type Subject =
+  | covered(Length, Odds)  // The trips that the next draw will cover, times the total of its odds.
+  | clear_today            // Whether no trip has gone uncovered today.
+  | clear_week             // Whether none has all week.
+
+// What is the subject on `day`, once these draws have been played in order?
+pub spec data Question { draws: List<Draw>, day: Day, subject: Subject }
+
+pub spec fn Subject.of(self, people: [Person], day: Day) -> Int {
+  match self {
+    :covered(length, odds) => expected_up_to(odds.weights, takers(people, day, length))
+    :clear_today | :clear_week => 1
+  }
+}
+
+// Whether a trip that's left uncovered on `day` makes the answer 0.
+pub spec fn Question.is_spoiled_on(self, day: Int) -> Bool {
+  @subject is :clear_week or (@subject is :clear_today and day == @day)
+}
+
+// Offers `count` of the same trip, one after another.
+pub spec fn give_all(people: [Person], rule: Rule, trip: Trip, count: Int) -> [Person] {
+  if count <= 0 { people } else { give(give_all(people, rule, trip, count - 1), rule, trip) }
+}
+
+// Adds up the answer for every way that the draws could go, times that way's weight.
+pub spec fn weigh(people: [Person], rule: Rule, question: Question) -> Int {
+  decreases (question.draws.size, 0)
+
+  draw = question.draws.first() else return question.subject.of(people, question.day)
+  later = Question { ..question, draws: question.draws[1..] }
+  weigh_openings(people, rule, draw, draw.odds.weights.size, later)
+}
+
+// The same for one draw and then those of `later`, over the ways in which fewer than `limit` open.
+pub spec fn weigh_openings(
+  people: [Person],
+  rule: Rule,
+  draw: Draw,
+  limit: Int,
+  later: Question,
+) -> Int {
+  decreases (later.draws.size, max(limit, 0) + 1)
+
+  opened = limit - 1
+  weight = draw.odds.weights.get(opened) else return 0
+  is_spoiled =
+    opened > takers(people, draw.trip.day, draw.trip.length) and later.is_spoiled_on(draw.trip.day)
+  answer = if is_spoiled {
+    0
+  } else {
+    weigh(give_all(people, rule, draw.trip, opened), rule, later)
+  }
+
+  weigh_openings(people, rule, draw, opened, later) + weight.value() * answer
+}
+
+// The weight of all the ways that the draws could go.
+pub spec fn total_weight(draws: [Draw]) -> Int {
+  last = draws.last() else return 1
+  total_weight(draws[..draws.size - 1]) * last.odds.total.value()
+}
+
+// The week up to some moment: who was on standby as it began, and what has been drawn since.
+pub spec data History { people: List<Person>, rule: Rule, draws: List<Draw> }
+
+pub spec fn History.then(self, draws: [Draw]) -> History {
+  History { ..self, draws: @draws + draws }
+}
+
+// The expected value of the subject at that moment, which is on `day`.
+pub spec fn History.expected(self, day: Day, subject: Subject) -> Ratio {
+  Ratio(weigh(@people, @rule, Question { draws: @draws, day, subject }), total_weight(@draws))
+}
+
+// Whether the question's days are in order, and none is before `today`.
+pub spec fn Question.is_from(self, today: Int) -> Bool {
+  claim if result { @day >= today }
+  decreases @draws.size
+
+  draw = @draws.first() else return @day >= today
+  draw.trip.day >= today and Question { ..self, draws: @draws[1..] }.is_from(draw.trip.day)
+}
+
+pub spec fn Question.after(self, draws: [Draw]) -> Question {
+  Question { ..self, draws: draws + @draws }
+}

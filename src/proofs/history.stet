@@ -1,0 +1,70 @@
+// Lemmas that let crews with the same counts stand in for each other.
+part of history
+
+proof fn giving_all_keeps_alike(a: [Person], b: [Person], rule: Rule, trip: Trip, count: Int) {
+  require are_alike(a, b, trip.day)
+  claim are_alike(give_all(a, rule, trip, count), give_all(b, rule, trip, count), trip.day)
+
+  if count > 0 {
+    giving_all_keeps_alike(a, b, rule, trip, count - 1)
+    roster.giving_keeps_alike(
+      give_all(a, rule, trip, count - 1),
+      give_all(b, rule, trip, count - 1),
+      rule,
+      trip,
+    )
+  }
+}
+
+// This is why histories that leave the same counts can be merged into one state.
+pub proof fn alike_weigh_the_same(
+  a: [Person],
+  b: [Person],
+  rule: Rule,
+  today: Int,
+  question: Question,
+) {
+  require are_alike(a, b, today), question.is_from(today)
+  claim weigh(a, rule, question) == weigh(b, rule, question)
+  decreases (question.draws.size, 0)
+
+  if question.draws.first() is some(draw) {
+    later = Question { ..question, draws: question.draws[1..] }
+    alike_weigh_openings_the_same(a, b, rule, draw, draw.odds.weights.size, later)
+  }
+}
+
+proof fn alike_weigh_openings_the_same(
+  a: [Person],
+  b: [Person],
+  rule: Rule,
+  draw: Draw,
+  limit: Int,
+  later: Question,
+) {
+  require are_alike(a, b, draw.trip.day), later.is_from(draw.trip.day)
+  claim weigh_openings(a, rule, draw, limit, later) == weigh_openings(b, rule, draw, limit, later)
+  decreases (later.draws.size, max(limit, 0) + 1)
+
+  if limit > 0 {
+    trip = draw.trip
+    alike_weigh_openings_the_same(a, b, rule, draw, limit - 1, later)
+    giving_all_keeps_alike(a, b, rule, trip, limit - 1)
+    alike_weigh_the_same(
+      give_all(a, rule, trip, limit - 1),
+      give_all(b, rule, trip, limit - 1),
+      rule,
+      trip.day,
+      later,
+    )
+    prove takers(a, trip.day, trip.length) == takers(b, trip.day, trip.length)
+  }
+}
+
+pub proof fn first_draw_is_weighed(people: [Person], rule: Rule, draw: Draw, later: Question) {
+  claim weigh(people, rule, later.after([draw]))
+    == weigh_openings(people, rule, draw, draw.odds.weights.size, later)
+  claim later.after([draw]).is_from(draw.trip.day) == later.is_from(draw.trip.day)
+
+  prove later.after([draw]).draws[1..] == later.draws
+}
