@@ -2,6 +2,7 @@
 // and weighed by its chance. None of this is built. Forecasts are proved to give the same numbers.
 part proofs/history
 
+import ./morning { Headcount }
 import ./odds { Odds, expected_up_to }
 import ./ratio { Ratio }
 import ./roster { Person, Trip, are_alike, give, takers }
@@ -20,6 +21,7 @@ pub spec type Subject =
   | covered(Length, Odds)  // The trips that the next draw will cover, times the total of its odds.
   | clear_today            // Whether no trip has gone uncovered today.
   | clear_week             // Whether none has all week.
+  | free(Headcount)        // Who is free to take a trip.
 
 // What is the subject on `day`, once these draws have been played in order?
 pub spec data Question { draws: List<Draw>, day: Day, subject: Subject }
@@ -28,6 +30,7 @@ pub spec fn Subject.of(self, people: [Person], day: Day) -> Int {
   match self {
     :covered(length, odds) => expected_up_to(odds.weights, takers(people, day, length))
     :clear_today | :clear_week => 1
+    :free(headcount) => headcount.of(people, day)
   }
 }
 

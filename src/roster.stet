@@ -35,6 +35,11 @@ pub spec fn takers(people: [Person], day: Int, length: Int) -> Int {
   people.count(person => person.can_take(day, length))
 }
 
+// How many are free on `day`, and have a block that ends just then.
+pub spec fn ending(people: [Person], day: Int, end: Int) -> Int {
+  people.count(person => person.can_take(day, 1) and person.block.end == end)
+}
+
 // Lists the people of some blocks, with empty diaries.
 pub spec fn people_of(blocks: [Group]) -> [Person] {
   last = blocks.last() else return []

@@ -4,8 +4,10 @@ part proofs/spread
 import big { Nat }
 import ./crew { Crew, able }
 import ./fraction { Fraction, whole }
-import ./history { Draw, History, Question, draw_of, give_all, total_weight, weigh, weigh_openings }
-import ./morning { Morning }
+import ./history {
+  Draw, History, Question, Subject, draw_of, give_all, total_weight, weigh, weigh_openings,
+}
+import ./morning { Headcount, Morning }
 import ./odds { Odds, expected, expected_up_to, sum_of }
 import ./ratio { Ratio }
 import ./roster { Trip, are_alike, people_of, takers }
@@ -138,8 +140,25 @@ pub fn Spread.start_day(edit self, today: Day) {
 }
 
 pub fn Spread.morning(self, today: Day) -> Morning {
+  claim every past: History, headcount: Headcount {
+    if @follows(past, today) {
+      result.expected(headcount) == past.expected(today, :free(headcount))
+    }
+  }
+
   var morning = Morning.empty()
-  for crew, weight in @states { morning.add(crew, today, weight.all) }
+  for at in 0..@states.size {
+    invariant every rule: Rule, headcount: Headcount {
+      morning.expected(headcount) == Ratio(
+        outlook(@states.entry_list()[..at], rule, today, now(today, :free(headcount))),
+        mass(@states.values()[..at]),
+      )
+    }
+
+    morning.add(@states.key_at(at), today, @states.value_at(at).all)
+  }
+
+  proof answers_now(self, today)
   morning
 }
 
@@ -284,12 +303,33 @@ fn branch(
 }
 
 // Returns the chance that every trip so far today has been covered.
-pub fn Spread.clear_today(self) -> Fraction { @chance(weight => weight.clear_today) }
+pub fn Spread.clear_today(self) -> Fraction {
+  claim every past: History, today: Day {
+    if @follows(past, today) { result.value() == past.expected(today, :clear_today) }
+  } by {
+    answers_now(self, today)
+    clear_chances_now(@states.entry_list(), past.rule, today)
+  }
+
+  @chance(weight => weight.clear_today)
+}
 
 // Returns the chance that every trip so far this week has been covered.
-pub fn Spread.clear_week(self) -> Fraction { @chance(weight => weight.clear_week) }
+pub fn Spread.clear_week(self) -> Fraction {
+  claim every past: History, today: Day {
+    if @follows(past, today) { result.value() == past.expected(today, :clear_week) }
+  } by {
+    answers_now(self, today)
+    clear_chances_now(@states.entry_list(), past.rule, today)
+  }
+
+  @chance(weight => weight.clear_week)
+}
 
 fn Spread.chance(self, part: fn(Weight) -> Nat) -> Fraction {
+  claim result.value()
+    == Ratio(@states.entry_list().sum(state => part(state.value).value()), @total.value())
+
   var sum = Nat.zero()
   for _, weight in @states { sum = sum.add(part(weight)) }
   Fraction { top: sum, bottom: @total }

@@ -31,6 +31,8 @@ pub proof fn alike_weigh_the_same(
   if question.draws.first() is some(draw) {
     later = Question { ..question, draws: question.draws[1..] }
     alike_weigh_openings_the_same(a, b, rule, draw, draw.odds.weights.size, later)
+  } else if question.subject is :free(:with_left(days)) {
+    roster.alike_end_alike(a, b, question.day, days)
   }
 }
 

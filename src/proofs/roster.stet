@@ -22,11 +22,6 @@ pub proof fn groups_count_their_people(groups: [Group]) {
   }
 }
 
-// How many are free on `day`, and have a block that ends just then.
-pub spec fn ending(people: [Person], day: Int, end: Int) -> Int {
-  people.count(person => person.can_take(day, 1) and person.block.end == end)
-}
-
 pub proof fn ending_from_takers(people: [Person], day: Day, length: Int) {
   require length >= 1
   claim ending(people, day, day + length)

@@ -170,3 +170,27 @@ proof fn one_state_grows(
     )
   }
 }
+
+spec fn now(today: Day, subject: Subject) -> Question {
+  Question { draws: [], day: today, subject }
+}
+
+proof fn answers_now(spread: Spread, today: Day) {
+  claim every past: History, subject: Subject {
+    if spread.follows(past, today) {
+      past.expected(today, subject) == Ratio(
+        outlook(spread.states.entry_list(), past.rule, today, now(today, subject)),
+        spread.total.value(),
+      )
+    }
+  }
+}
+
+proof fn clear_chances_now(states: [MapEntry<Crew, Weight>], rule: Rule, today: Day) {
+  claim outlook(states, rule, today, now(today, :clear_today))
+    == states.sum(state => state.value.clear_today.value())
+  claim outlook(states, rule, today, now(today, :clear_week))
+    == states.sum(state => state.value.clear_week.value())
+
+  if states.size > 0 { clear_chances_now(states[..states.size - 1], rule, today) }
+}
