@@ -3,9 +3,12 @@ part proofs/forecast
 
 import ./crew { Crew }
 import ./fraction { Fraction }
-import ./morning { Morning }
+import ./history { History, draw_of }
+import ./morning { Headcount, Morning }
+import ./odds { expected }
 import ./plan { Demand, Plan }
 import ./ratio { Ratio, sum_goes_on, sums_join }
+import ./roster { people_of }
 import ./rules { Rule }
 import ./spread { Spread }
 import ./tally { Tally }
@@ -23,11 +26,83 @@ pub data DayForecast {
 
 pub data Forecast { rule: Rule, days: List<DayForecast> } where days.size == days_in_week
 
+// Puts a day's demands in the order in which the rule fills them.
+fn in_turn(demands: [Demand], rule: Rule) -> List<Demand> {
+  claim is_permutation(result, demands)
+  claim every at in 1..result.size {
+    if rule is :shortest {
+      result[at - 1].length <= result[at].length
+    } else {
+      result[at - 1].length >= result[at].length
+    }
+  }
+
+  demands.sorted_by(each => rule.turn(each.length))
+}
+
+spec fn draws_of(today: Day, demands: [Demand]) -> [history.Draw] {
+  demands.map(demand => draw_of(today, demand.length, demand.odds))
+}
+
+spec fn draws_on(today: Day, plan: Plan, rule: Rule) -> [history.Draw] {
+  draws_of(today, in_turn(plan.days[today], rule))
+}
+
+// The plan's people, and all that's drawn before `today`.
+spec fn history_before(today: Int, plan: Plan, rule: Rule) -> History {
+  if not (0 < today <= days_in_week) {
+    return History { people: people_of(plan.blocks), rule, draws: [] }
+  }
+
+  history_before(today - 1, plan, rule).then(draws_on(today - 1, plan, rule))
+}
+
+// Whether it has the expected openings and covered trips of a draw that comes after `past`.
+spec fn Outcome.is_exact(self, past: History, draw: history.Draw) -> Bool {
+  covered = past.expected(draw.trip.day, :covered(draw.trip.length, draw.odds))
+  @length == draw.trip.length
+    and @tally.opened().equals(Ratio(expected(draw.odds.weights), draw.odds.total.value()))
+    and Ratio(@tally.covered.value(), @tally.scale.value())
+      == Ratio(covered.top, covered.bottom * draw.odds.total.value())
+}
+
+// Whether each of its numbers is the expected value, for a day of these draws after `past`.
+spec fn DayForecast.is_exact(self, past: History, today: Day, draws: [history.Draw]) -> Bool {
+  (every headcount: Headcount {
+    @morning.expected(headcount) == past.expected(today, :free(headcount))
+  })
+    and @outcomes.size == draws.size
+    and (every at, draw in draws { @outcomes[at].is_exact(past.then(draws[..at]), draw) })
+    and @all_covered.value() == past.then(draws).expected(today, :clear_today)
+    and @all_covered_so_far.value() == past.then(draws).expected(today, :clear_week)
+}
+
 pub fn Forecast.new(plan: Plan, rule: Rule) -> Forecast {
   claim result.rule == rule
 
-  var spread = Spread.certain(Crew(plan.blocks)), days = List<DayForecast>()
-  for today, demands in plan.days { days.push(play_day(edit spread, rule, today, demands)) }
+  // Every number is what you'd get by playing out every possible week, person by person.
+  claim every today: Day {
+    result.days[today].is_exact(
+      history_before(today, plan, rule),
+      today,
+      draws_on(today, plan, rule),
+    )
+  }
+
+  crew = Crew(plan.blocks)
+  proof roster.groups_count_their_people(plan.blocks)
+  proof roster.groups_count_their_people(crew.groups)
+  var spread = Spread.certain(crew), days = List<DayForecast>()
+  for today, demands in plan.days {
+    invariant days.size == today
+    invariant spread.follows(history_before(today, plan, rule), today - 1)
+    invariant every day in 0..today {
+      days[day].is_exact(history_before(day, plan, rule), day, draws_on(day, plan, rule))
+    }
+
+    days.push(play_day(edit spread, rule, today, in_turn(demands, rule)))
+  }
+
   Forecast { rule, days }
 }
 
@@ -37,13 +112,55 @@ pub proof fn later_days_are_unseen(a: Plan, b: Plan, rule: Rule, today: Day) {
   require every day in 0..=today { a.days[day] == b.days[day] }
 
   claim identical(Forecast(a, rule).days[today], Forecast(b, rule).days[today])
+
+  // The two runs keep in step, a day at a time.
+  prove every n in 0..=today + 1 {
+    if Forecast.new.given(a, rule).reaches(n) and Forecast.new.given(b, rule).reaches(n) {
+      identical(
+        Forecast.new.given(a, rule).after(n).spread,
+        Forecast.new.given(b, rule).after(n).spread,
+      )
+        and identical(
+          Forecast.new.given(a, rule).after(n).days,
+          Forecast.new.given(b, rule).after(n).days,
+        )
+    }
+  }
 }
 
+// Fills the demands in the order that they're given.
 fn play_day(edit spread: Spread, rule: Rule, today: Day, demands: [Demand]) -> DayForecast {
+  claim every past: History {
+    if past.rule == rule and (old spread).follows(past, today - 1) {
+      result.is_exact(past, today, draws_of(today, demands))
+        and spread.follows(past.then(draws_of(today, demands)), today)
+    }
+  }
+
+  spec draws = draws_of(today, demands)
   spread.start_day(today)
+  spec at_dawn = spread
   morning = spread.morning(today)
   var outcomes = List<Outcome>()
-  for demand in demands.sorted_by(each => rule.turn(each.length)) {
+  for done, demand in demands {
+    invariant outcomes.size == done
+    invariant every past: History {
+      if past.rule == rule and at_dawn.follows(past, today) {
+        spread.follows(past.then(draws[..done]), today)
+      }
+    }
+
+    invariant every past: History {
+      if past.rule == rule and at_dawn.follows(past, today) {
+        every at in 0..done { outcomes[at].is_exact(past.then(draws[..at]), draws[at]) }
+      }
+    }
+
+    prove every past: History {
+      past.then(draws[..done]).then([draws[done]]) == past.then(draws[..done + 1])
+    }
+
+    prove draws[done] == draw_of(today, demand.length, demand.odds)
     tally = spread.open(rule, today, demand.length, demand.odds)
     outcomes.push(Outcome { length: demand.length, tally })
   }
