@@ -25,10 +25,17 @@ fn Choice.new(take forecasts: List<Forecast>) -> Choice {
   Choice { forecasts, best }
 }
 
-pub fn Choice.winner(self) -> read Forecast { @forecasts[@best] }
+pub fn Choice.winner(self) -> read Forecast {
+  claim identical(result, @forecasts[@best])
+
+  @forecasts[@best]
+}
 
 // Returns true if the forecast at `at` is the best one, or exactly as good.
 pub fn Choice.is_best(self, at: Size) -> Bool {
+  require at < @forecasts.size
+  claim result == @forecasts[at].uncovered().value().equals(@winner().uncovered().value())
+
   @forecasts[at].uncovered().compare(@winner().uncovered()) == 0
 }
 

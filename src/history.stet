@@ -5,7 +5,7 @@ part proofs/history
 import ./morning { Headcount }
 import ./odds { Odds, expected_up_to }
 import ./ratio { Ratio }
-import ./roster { Person, Trip, are_alike, give, takers }
+import ./roster { Person, Trip, are_alike, give, takers, times_flown }
 import ./rules { Rule }
 import ./week { Day, Length }
 
@@ -42,6 +42,22 @@ pub spec fn Question.is_spoiled_on(self, day: Int) -> Bool {
 // Offers `count` of the same trip, one after another.
 pub spec fn give_all(people: [Person], rule: Rule, trip: Trip, count: Int) -> [Person] {
   if count <= 0 { people } else { give(give_all(people, rule, trip, count - 1), rule, trip) }
+}
+
+// The trips that count as covered are the ones that went in somebody's diary. One that goes in none
+// leaves nobody who could have taken it.
+pub proof fn covered_trips_are_flown(people: [Person], rule: Rule, trip: Trip, opened: Int) {
+  require opened >= 0
+
+  spec after = give_all(people, rule, trip, opened)
+  spec room = takers(people, trip.day, trip.length)
+  claim times_flown(after, trip) == times_flown(people, trip) + min(opened, room)
+  claim takers(after, trip.day, trip.length) == max(room - opened, 0)
+
+  if opened > 0 {
+    covered_trips_are_flown(people, rule, trip, opened - 1)
+    roster.giving_fills_one_diary(give_all(people, rule, trip, opened - 1), rule, trip)
+  }
 }
 
 // Adds up the answer for every way that the draws could go, times that way's weight.

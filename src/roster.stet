@@ -40,6 +40,11 @@ pub spec fn ending(people: [Person], day: Int, end: Int) -> Int {
   people.count(person => person.can_take(day, 1) and person.block.end == end)
 }
 
+// How many times a trip is in the diaries.
+pub spec fn times_flown(people: [Person], trip: Trip) -> Int {
+  people.sum(person => person.trips.count_of(trip))
+}
+
 // Lists the people of some blocks, with empty diaries.
 pub spec fn people_of(blocks: [Group]) -> [Person] {
   last = blocks.last() else return []

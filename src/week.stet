@@ -13,7 +13,11 @@ pub type Length = Int where 1 <= it <= max_length
 // The days from `first` up to but not including `end`, which may be after the week is over.
 pub data Window { first: Day, end: Int } where first < end <= first + max_length
 
-pub fn Window.new(first: Day, length: Length) -> Window { Window { first, end: first + length } }
+pub fn Window.new(first: Day, length: Length) -> Window {
+  claim result.first == first and result.end - result.first == length
+
+  Window { first, end: first + length }
+}
 
 // Returns true if every day of a trip that leaves on `day` is inside the window.
 pub fn Window.holds(self, day: Day, length: Length) -> Bool {

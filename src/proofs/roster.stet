@@ -73,6 +73,12 @@ pub proof fn giving_needs_a_taker(people: [Person], rule: Rule, trip: Trip) {
   claim if takers(people, trip.day, trip.length) == 0 { give(people, rule, trip) == people }
 }
 
+pub proof fn giving_fills_one_diary(people: [Person], rule: Rule, trip: Trip) {
+  spec room = takers(people, trip.day, trip.length)
+  claim times_flown(give(people, rule, trip), trip) == times_flown(people, trip) + min(room, 1)
+  claim takers(give(people, rule, trip), trip.day, trip.length) == max(room - 1, 0)
+}
+
 pub proof fn giving_keeps_alike(a: [Person], b: [Person], rule: Rule, trip: Trip) {
   require are_alike(a, b, trip.day)
   claim are_alike(give(a, rule, trip), give(b, rule, trip), trip.day)
