@@ -1,5 +1,7 @@
 // These tests run the real main on a simulated machine.
 import server/scenarios { CommandResult, run_command }
+import ./model { Block, BlockLength, Blocks, BusyWeek, Draw, Draws, busy_base, usable }
+import ./model_report { plan_text, tables }
 
 // This is small enough to work out by hand. Giving Monday's trip to the person with three days
 // leaves nobody for Tuesday's, so a rule that does that loses a trip one week in six.
@@ -20,7 +22,38 @@ fn section_of(arguments: Str, plan: Str, title: Str) -> List<Text> {
   expect outcome.exit_code == 0 and outcome.stderr == ""
   section = outcome.stdout.split_text("\n\n").first_where(each => each.starts_with(title))
     else panic("the report has no section {title}")
+  squeezed(section)
+}
+
+fn squeezed(section: Str) -> List<Text> {
   section.lines().map(line => line.words().list().join(" "))
+}
+
+fn expect_as_in_model(blocks: [Block], draws: [Draw], rule: Rule?, extra: BlockLength?) {
+  var arguments = "- --exact"
+  if rule is some(named) { arguments.add(" --rule {named.name}") }
+  if extra is some(days) { arguments.add(" --extra {days}") }
+  outcome = run_command(arguments, input: plan_text(blocks, draws))
+  expect outcome.exit_code == if draws.is_empty() { 2 } else { 0 }
+  if draws.is_empty() { return }
+
+  var printed = outcome.stdout.split_text("\n\n").map(section => squeezed(section))
+  printed[0].truncate(6)  // The rules' summaries come after their table.
+  expect printed == tables(blocks, draws, rule?.name, extra)
+}
+
+test "every table is the one that the model gives" (
+  blocks: Blocks,
+  draws: Draws,
+  rule: Rule?,
+  extra: BlockLength?,
+) with scenarios {
+  with_tool(() => expect_as_in_model(blocks, usable(draws), rule, extra))
+}
+
+test "so it is at a busy base" (week: BusyWeek, rule: Rule?, extra: BlockLength?) with scenarios {
+  (blocks, draws) = busy_base(week)
+  with_tool(() => expect_as_in_model(blocks, draws, rule, extra))
 }
 
 test "the rules are compared, and the first of the best is the one that's reported" with scenarios {

@@ -136,10 +136,16 @@ fn choose(people: [Person], trip: Trip, rule: Str) -> Int? {
   if rule == "roomiest" or (rule == "matching" and not is_exact) { most } else { fewest }
 }
 
+pub fn weighted_sum(weeks: [Week], f: fn(Week) -> Int) -> Int {
+  weeks.sum(week => week.weight * f(week))
+}
+
 // Returns the expected value of `f`, as a fraction in lowest terms.
 pub fn average(weeks: [Week], f: fn(Week) -> Int) -> Text {
-  top = weeks.sum(week => week.weight * f(week))
-  bottom = weeks.sum(week => week.weight)
+  lowest_terms(weighted_sum(weeks, f), weighted_sum(weeks, _ => 1))
+}
+
+pub fn lowest_terms(top: Int, bottom: Int) -> Text {
   divisor = top.gcd(bottom)
   if divisor == bottom { "{top / divisor}" } else { "{top / divisor}/{bottom / divisor}" }
 }

@@ -1,0 +1,160 @@
+// Writes a plan for the model's blocks and draws, and the tables that `--exact` should print for
+// it. Like the model, it shares no code with the program.
+import ./model {
+  Block, BlockLength, Draw, Trip, Week, all_weeks, average, lowest_terms, weighted_sum,
+}
+
+const days: [Str; 7] = ["Mon", "Tue", "Wed", "Thu", "Fri", "Sat", "Sun"]
+const rules: [Str; 4] = ["tightest", "roomiest", "matching", "shortest"]
+
+pub fn plan_text(blocks: [Block], draws: [Draw]) -> Text {
+  var text = ""
+  for block in blocks {
+    text.add("block {days[block.start]} {block.days}-day x{block.people}\n")
+  }
+
+  for draw in draws {
+    chances = draw.shares.map(share => "{share}/{draw.shares.sum()}").join(" ")
+    text.add("trips {days[draw.day]} {draw.length}-day {chances}\n")
+  }
+
+  text
+}
+
+// Returns each table's lines, with single spaces in them. The rules' summaries are left out.
+pub fn tables(
+  blocks: [Block],
+  draws: [Draw],
+  named: Str?,
+  extra: BlockLength?,
+) -> List<List<Text>> {
+  by_rule = rules.map(rule => all_weeks(blocks, draws, rule))
+  best = by_rule.find_min_by(weeks => loss(weeks)) else panic("there are rules")
+  rule = named else rules[best]
+  weeks = all_weeks(blocks, draws, rule)
+  lengths = Set.of(draws.map(draw => Int(draw.length))).keys().sorted()
+  longest = (blocks.map(block => Int(block.days)) + lengths).max() else panic("a plan has trips")
+
+  [
+    rules_table(by_rule, loss(by_rule[best])),
+    trips_table(weeks, rule),
+    shares_table(weeks, lengths),
+    people_table(weeks),
+    mornings_table(weeks, lengths),
+    starts_table(blocks, draws, rule, extra else longest),
+  ]
+}
+
+// The weights add up to the same for any blocks and rule, so these can be compared.
+fn loss(weeks: [Week]) -> Int { weighted_sum(weeks, week => week.uncovered.size) }
+
+fn uncovered(weeks: [Week]) -> Text { average(weeks, week => week.uncovered.size) }
+
+const week_header = "Uncovered trips Uncovered trip days Chance all covered"
+
+fn week_row(name: Str, weeks: [Week], is_best: Bool) -> Text {
+  trip_days = average(weeks, week => week.uncovered.sum(trip => trip.length))
+  clear = average(weeks, week => Int(week.uncovered.is_empty()))
+  "{name} {uncovered(weeks)} {trip_days} {clear}{if is_best { " best" } else { "" }}"
+}
+
+fn rules_table(by_rule: [List<Week>], least: Int) -> List<Text> {
+  var lines: List<Text> = ["Assignment rules over the week", "Rule {week_header}"]
+  for at, weeks in by_rule { lines.push(week_row(rules[at], weeks, loss(weeks) == least)) }
+  lines
+}
+
+fn length_header(lengths: [Int]) -> Text { "Day " + lengths.map(each => "{each}-day").join(" ") }
+
+fn rows(cells: fn(Int) -> List<Text>) -> List<Text> {
+  List.filled_by(7, day => "{days[day]} {cells(day).join(" ")}")
+}
+
+// `cells` is given the first and the last day of a row.
+fn rows_and_week(cells: fn(Int, Int) -> List<Text>) -> List<Text> {
+  rows(day => cells(day, day)) + ["Week {cells(0, 6).join(" ")}"]
+}
+
+fn Week.covered(self, counts: fn(Trip) -> Bool) -> Int {
+  @people.sum(person => person.trips.count(counts))
+}
+
+fn trips(weeks: [Week], counts: fn(Trip) -> Bool) -> List<Text> {
+  [
+    average(weeks, week => week.opened.count(counts)),
+    average(weeks, week => week.covered(counts)),
+    average(weeks, week => week.uncovered.count(counts)),
+    average(weeks, week => Int(not week.uncovered.any(counts))),
+  ]
+}
+
+fn trips_table(weeks: [Week], rule: Str) -> List<Text> {
+  body = rows_and_week((first, last) => trips(weeks, trip => first <= trip.day <= last))
+  ["Expected trips by day (rule: {rule})", "Day Openings Covered Uncovered Chance all covered"]
+    + body
+}
+
+fn share(weeks: [Week], counts: fn(Trip) -> Bool) -> Text {
+  opened = weighted_sum(weeks, week => week.opened.count(counts))
+  if opened == 0 {
+    "-"
+  } else {
+    lowest_terms(weighted_sum(weeks, week => week.covered(counts)), opened)
+  }
+}
+
+fn shares_table(weeks: [Week], lengths: [Int]) -> List<Text> {
+  body = rows_and_week((first, last) => {
+    lengths.map(each => share(weeks, trip => trip.length == each and first <= trip.day <= last))
+  })
+
+  ["Share of openings covered, by trip length", length_header(lengths)] + body
+}
+
+fn people_table(weeks: [Week]) -> List<Text> {
+  var seen = Set<Int>()
+  for week in weeks {
+    for day in 0..7 { seen.extend(week.free_on(day)) }
+  }
+
+  amounts = seen.keys().sorted()
+  header = "Day {amounts.map(left => "{left} left ").join("")}Total"
+  ["Expected people free each morning, by days left", header] + rows(day => {
+    amounts.map(left => average(weeks, week => week.free_on(day).count(each => each == left)))
+      + [average(weeks, week => week.free_on(day).size)]
+  })
+}
+
+fn mornings_table(weeks: [Week], lengths: [Int]) -> List<Text> {
+  body = rows(day => {
+    lengths.map(each => average(weeks, week => Int(week.free_on(day).any(left => left >= each))))
+  })
+
+  ["Chance each morning that somebody can take a trip", length_header(lengths)] + body
+}
+
+fn starts_table(blocks: [Block], draws: [Draw], rule: Str, length: BlockLength) -> List<Text> {
+  without = all_weeks(blocks, draws, rule)
+  by_start = List.filled_by(7, start => {
+    all_weeks(blocks + [Block { start, days: length, people: 1 }], draws, rule)
+  })
+
+  best = by_start.find_min_by(weeks => loss(weeks)) else panic("there are starts")
+  least = loss(by_start[best])
+  helps = least < loss(without)
+  var lines: List<Text> = ["One extra {length}-day block (rule: {rule})", "Start {week_header}"]
+  lines.push(week_row("None", without, false))
+  for start, weeks in by_start {
+    lines.push(week_row(days[start], weeks, helps and loss(weeks) == least))
+  }
+
+  lines.push(
+    if helps {
+      "Start it on {days[best]}: expected uncovered trips fall from {uncovered(without)} to {uncovered(by_start[best])}."
+    } else {
+      "No start leaves fewer trips uncovered."
+    }
+  )
+
+  lines
+}
