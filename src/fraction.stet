@@ -83,6 +83,9 @@ pub fn Fraction.exact_text(self) -> Text {
 
 // Returns the nearest whole number of units of 10^-places. A half is rounded up.
 pub fn Fraction.rounded(self, places: Size) -> Nat {
+  spec off_by = result.value() * @bottom.value() - @top.value() * big.power(10, places)
+  claim -@bottom.value() < 2 * off_by <= @bottom.value()
+
   doubled = @top.mul(whole(10).pow(places)).shl(1)
   division = doubled.add(@bottom).div_rem(@bottom.shl(1)) else panic("a denominator isn't zero")
   division.quotient

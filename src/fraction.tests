@@ -24,9 +24,20 @@ fn percent(top: Int, bottom: Int) -> Text { Fraction(top, bottom).percent_text()
 test percent {
   0, 3               => "0.00%"
   1, 1_000_000       => "<0.01%"
+  1, 20_001          => "<0.01%"
+  1, 20_000          => "0.01%"
   1, 3               => "33.33%"
+  19_998, 19_999     => "99.99%"
+  19_999, 20_000     => ">99.99%"
   999_999, 1_000_000 => ">99.99%"
   3, 3               => "100.00%"
+}
+
+type Rare = Int where 1 <= it <= 100_000
+
+test "only what's impossible is 0.00%, and only what's certain is 100.00%" (few: u8, rest: Rare) {
+  expect (percent(few, few + rest) == "0.00%") == (few == 0)
+  expect (percent(rest, few + rest) == "100.00%") == (few == 0)
 }
 
 test "sums and comparisons agree with plain arithmetic" (a: u8, b: Bottom, c: u8, d: Bottom) {

@@ -5,6 +5,8 @@ fn numbers(tally: Tally) -> Text {
 
 // No trip opens half the time, and one or two each a quarter of the time.
 fn sample(by_room: [Int]) -> Tally {
+  require by_room.any(weight => weight > 0)
+
   Tally(Odds([Fraction(1, 2), Fraction(1, 4), Fraction(1, 4)]), by_room.map(n => whole(n)))
 }
 
