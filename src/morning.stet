@@ -74,7 +74,6 @@ pub fn Morning.add(edit self, crew: Crew, today: Day, weight: Nat) {
           + weight.value() * free_in(crew.groups[..at], today, headcount)
     }
 
-    invariant able(crew.groups[..at], today, 1) >= 0
     invariant every length: Length {
       (most_days >= length) == (able(crew.groups[..at], today, length) > 0)
     }

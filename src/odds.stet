@@ -3,7 +3,7 @@ part proofs/odds
 
 import big { Nat }
 import ./fraction { Fraction, common_factors, whole }
-import ./ratio { Ratio, equal_in_a_chain, sum_goes_on }
+import ./ratio { Ratio, sum_goes_on }
 
 pub spec fn sum_of(weights: [Nat]) -> Int { weights.sum(weight => weight.value()) }
 

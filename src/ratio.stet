@@ -18,10 +18,6 @@ pub spec fn Ratio.sum(ratios: [Ratio]) -> Ratio {
   Ratio.sum(ratios[..ratios.size - 1]).plus(last)
 }
 
-pub proof fn equal_in_a_chain(a: Ratio, b: Ratio, c: Ratio) {
-  claim if a.equals(b) and b.equals(c) { a.equals(c) }
-}
-
 // A running sum stays right when one more is added to it.
 pub proof fn sum_goes_on(ratios: [Ratio], next: Ratio, sum: Ratio, new_sum: Ratio) {
   require sum.equals(Ratio.sum(ratios)), new_sum.equals(sum.plus(next))

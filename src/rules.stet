@@ -61,6 +61,7 @@ fn Rule.choose(self, crew: Crew, today: Day, length: Length) -> Size? {
       chosen < at and best_rank == @rank(crew.groups[chosen].window.end - today - length)
     }
 
+    // Nobody so far is preferred to the best.
     invariant every other in crew.groups[..at] {
       if other.window.holds(today, length) {
         best is some(chosen)

@@ -79,6 +79,8 @@ pub fn Tally.sum(tallies: [Tally]) -> Tally {
   var sum = Tally.empty()
   for done, tally in tallies {
     invariant sum.opened().equals(Ratio.sum(tallies[..done].map(each => each.opened())))
+
+    // The same goes for the uncovered trips.
     invariant sum.lost().equals(Ratio.sum(tallies[..done].map(each => each.lost())))
 
     spec before = sum
@@ -89,6 +91,8 @@ pub fn Tally.sum(tallies: [Tally]) -> Tally {
       before.opened(),
       sum.opened(),
     )
+
+    // And the same step keeps that true.
     proof sum_goes_on(
       tallies[..done].map(each => each.lost()),
       tally.lost(),

@@ -59,7 +59,6 @@ proof fn alike_weigh_openings_the_same(
       trip.day,
       later,
     )
-    prove takers(a, trip.day, trip.length) == takers(b, trip.day, trip.length)
   }
 }
 
@@ -67,6 +66,4 @@ pub proof fn first_draw_is_weighed(people: [Person], rule: Rule, draw: Draw, lat
   claim weigh(people, rule, later.after([draw]))
     == weigh_openings(people, rule, draw, draw.odds.weights.size, later)
   claim later.after([draw]).is_from(draw.trip.day) == later.is_from(draw.trip.day)
-
-  prove later.after([draw]).draws[1..] == later.draws
 }

@@ -21,7 +21,6 @@ proof fn groups_give_the_headcount(groups: [Group], today: Day) {
     roster.groups_count_their_people(groups)
     if headcount is :with_left(days) {
       roster.ending_from_takers(people_of(groups), today, days)
-      roster.ending_from_takers(people_of(groups), today, days + 1)
       prove free_in(groups, today, headcount)
         == able(groups, today, days)
           - if days < week.max_length { able(groups, today, days + 1) } else { 0 }

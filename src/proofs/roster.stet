@@ -34,12 +34,9 @@ pub proof fn alike_end_alike(a: [Person], b: [Person], day: Day, length: Length)
   claim ending(a, day, day + length) == ending(b, day, day + length)
 
   ending_from_takers(a, day, length)
+
+  // On both sides it's the difference of two counts of takers, and those are the same.
   ending_from_takers(b, day, length)
-  ending_from_takers(a, day, length + 1)
-  ending_from_takers(b, day, length + 1)
-  if length < max_length {
-    prove takers(a, day, length + 1) == takers(b, day, length + 1)
-  }
 }
 
 // Whether the rule would give the trip to somebody whose block ends when this one does.
@@ -65,8 +62,6 @@ pub proof fn giving_takes_one_away(people: [Person], rule: Rule, trip: Trip, blo
   prove any person in people {
     person.can_take(trip.day, 1) and person.block.end == block.end
   }
-
-  prove pick(people, rule, trip) is some(at) and people[at].block.end == block.end
 }
 
 pub proof fn giving_needs_a_taker(people: [Person], rule: Rule, trip: Trip) {
@@ -95,10 +90,6 @@ pub proof fn giving_keeps_alike(a: [Person], b: [Person], rule: Rule, trip: Trip
       }
     } by {
       alike_end_alike(a, b, trip.day, other.block.end - trip.day)
-      prove ending(b, trip.day, other.block.end) > 0
-      prove any twin in a {
-        twin.can_take(trip.day, 1) and twin.block.end == other.block.end
-      }
     }
 
     giving_takes_one_away(a, rule, trip, block)

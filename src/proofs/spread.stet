@@ -95,7 +95,6 @@ proof fn one_more_draw(before: Spread, after: Spread, rule: Rule, draw: Draw) {
           == weigh(past.people, rule, later.after(past.draws + [draw]))
       }
     } by {
-      history.first_draw_is_weighed(past.people, rule, draw, later)
       prove later.after([draw]).after(past.draws) == later.after(past.draws + [draw])
     }
   }
