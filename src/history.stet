@@ -5,7 +5,7 @@ part proofs/history
 import ./morning { Headcount }
 import ./odds { Odds, expected_up_to }
 import ./ratio { Ratio }
-import ./roster { Person, Trip, are_alike, give, takers, times_flown }
+import ./roster { Person, Trip, are_alike, are_legal, give, takers, times_flown }
 import ./rules { Rule }
 import ./week { Day, Length }
 
@@ -42,6 +42,19 @@ pub spec fn Question.is_spoiled_on(self, day: Int) -> Bool {
 // Offers `count` of the same trip, one after another.
 pub spec fn give_all(people: [Person], rule: Rule, trip: Trip, count: Int) -> [Person] {
   if count <= 0 { people } else { give(give_all(people, rule, trip, count - 1), rule, trip) }
+}
+
+// A roster only ever changes by `give_all`, so nobody in any week has trips that overlap, or one
+// that outlasts their block.
+pub proof fn giving_all_keeps_legal(people: [Person], rule: Rule, trip: Trip, count: Int) {
+  require are_legal(people)
+
+  claim are_legal(give_all(people, rule, trip, count))
+
+  if count > 0 {
+    giving_all_keeps_legal(people, rule, trip, count - 1)
+    roster.giving_keeps_legal(give_all(people, rule, trip, count - 1), rule, trip)
+  }
 }
 
 // The trips that count as covered are the ones that went in somebody's diary. One that goes in none

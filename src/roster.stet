@@ -10,18 +10,24 @@ pub data Trip { day: Day, length: Length }
 
 spec fn Trip.lasts(self, day: Int) -> Bool { @day <= day < @day + @length }
 
-pub spec type Person { pub readonly block: Window, pub readonly trips: List<Trip> }
-  // Nobody has a trip that begins before their block or outlasts it.
-  claim every trip in @trips {
-    @block.first <= trip.day and trip.day + trip.length <= @block.end
-  }
+pub spec data Person { block: Window, trips: List<Trip> }
 
-  // Nobody is on two trips on one day.
-  claim every at, trip in @trips {
-    every other in @trips[..at] {
-      every day: Int { not (trip.lasts(day) and other.lasts(day)) }
-    }
+// Whether none of their trips begins before their block or outlasts it, and no two share a day.
+spec fn Person.is_legal(self) -> Bool {
+  every at, trip in @trips {
+    @block.first <= trip.day
+      and trip.day + trip.length <= @block.end
+      and every other in @trips[..at] {
+        every day: Int { not (trip.lasts(day) and other.lasts(day)) }
+      }
   }
+}
+
+// Lemmas show that this holds of every roster. It isn't a claim on Person, since one on a spec type
+// isn't checked where a spec function builds the value.
+pub spec fn are_legal(people: [Person]) -> Bool {
+  every person in people { person.is_legal() }
+}
 
 // Whether they're back from all their trips on `day`, and have at least `length` days left.
 pub spec fn Person.can_take(self, day: Int, length: Int) -> Bool {
@@ -79,6 +85,16 @@ spec fn pick(people: [Person], rule: Rule, trip: Trip) -> Int? {
 pub spec fn give(people: [Person], rule: Rule, trip: Trip) -> [Person] {
   at = pick(people, rule, trip) else return people
   people.with_item_at(at, Person { ..people[at], trips: people[at].trips + [trip] })
+}
+
+pub proof fn the_week_starts_legal(blocks: [Group]) {
+  claim are_legal(people_of(blocks))
+
+  people_come_from_groups(blocks)
+}
+
+pub proof fn giving_keeps_legal(people: [Person], rule: Rule, trip: Trip) {
+  claim if are_legal(people) { are_legal(give(people, rule, trip)) }
 }
 
 // Whether as many of each could take any trip from `today` on. Who they are, and what they flew
