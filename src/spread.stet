@@ -275,7 +275,15 @@ fn branch(
     )
     if opened > 0 and rule.cover(edit crew, today, length) { covered += 1 }
     prove are_alike(people_of(crew.groups), give_all(people, rule, draw.trip, opened), today)
-    proof one_more_opening(people, people_of(crew.groups), rule, draw, opened)
+    proof one_more_opening(
+      people,
+      people_of(crew.groups),
+      weight,
+      rule,
+      draw,
+      opened,
+      covered == opened,
+    )
     if chance.is_zero() { continue }
     spec before = next.entry_list()
     next.get_or_insert(crew, Weight.zero()).add_step(weight, chance, covered == opened)

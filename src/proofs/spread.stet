@@ -47,29 +47,32 @@ proof fn the_past_is_not_missed(trimmed: Crew, crew: Crew, today: Day) {
 proof fn one_more_opening(
   people: [roster.Person],
   left: [roster.Person],
+  weight: Weight,
   rule: Rule,
   draw: Draw,
   opened: Int,
+  is_clear: Bool,
 ) {
+  spec today = draw.trip.day
+
   require 0 <= opened < draw.odds.weights.size
-  require are_alike(left, give_all(people, rule, draw.trip, opened), draw.trip.day)
+  require are_alike(left, give_all(people, rule, draw.trip, opened), today)
+  require is_clear == (opened <= takers(people, today, draw.trip.length))
+
   claim every later: Question {
-    if later.is_from(draw.trip.day) {
-      weigh_openings(people, rule, draw, opened + 1, later)
-        == weigh_openings(people, rule, draw, opened, later)
-          + if opened > takers(people, draw.trip.day, draw.trip.length)
-              and later.is_spoiled_on(draw.trip.day) {
-                0
-              } else {
-                draw.odds.weights[opened].value() * weigh(left, rule, later)
-              }
+    if later.is_from(today) {
+      weight.unspoiled(later, today) * weigh_openings(people, rule, draw, opened + 1, later)
+        == weight.unspoiled(later, today) * weigh_openings(people, rule, draw, opened, later)
+          + brought(weight, today, draw.odds.weights[opened].value(), is_clear, later) * weigh(
+            left, rule, later,
+          )
     }
   } by {
     history.alike_weigh_the_same(
       left,
       give_all(people, rule, draw.trip, opened),
       rule,
-      draw.trip.day,
+      today,
       later,
     )
   }
