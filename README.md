@@ -43,18 +43,38 @@ Time and memory grow steeply with the base. The example's 9 people take under a 
 seconds and 550 MB.
 
 ## What's proved
-- A trip only goes to somebody who is free that day and whose block lasts to its end. They can't be
-  given another until it's over.
-- A trip is left uncovered only if nobody who is free has enough days for it.
+These hold for every plan that has been read, of any size.
+
+- A forecast's numbers are exactly those that you'd get by playing out every possible week, person
+  by person, with a diary for each. That covers each day's expected covered and uncovered trips of
+  each length, the chance that all are covered that day and up to that day, and who is free each
+  morning. In each of those weeks:
+  - Nobody has two trips that overlap, or a trip that isn't inside their block.
+  - A trip is left uncovered only if nobody who is free has enough days for it.
+  - Trips are filled in the order, and go to the people, that the table of rules says.
+- A line's odds are exactly the chances that were read from it. They're refused for their total if
+  it isn't 1, and only then. Each day's expected openings of a length are the ones that its odds give.
 - Expected covered and uncovered trips add up exactly to expected openings, for each length, each
-  day and the week. Each day's expected openings of a length are the ones that its odds give.
+  day and the week. A day's openings and uncovered trips are the sums of its lengths', and the week's
+  are the sums of its days'. Uncovered trip days count each uncovered trip by its length.
 - The chances of all the states that the crew could be in always add up to 1.
 - Under a given rule, the forecast for a day is the same whatever the odds for later days are.
-- No other rule of the four, and no other start under the reported rule, has a forecast with fewer
-  uncovered trips than the one that's picked.
+- No other rule of the four, and no other start under the reported rule, leaves fewer uncovered
+  trips in the week than the one that's picked. A tie goes to the first.
+- The table of trips by day is given the forecast of the rule that `--rule` names, or else of the
+  best. The extra block is tried under that same rule.
+- A fraction is rounded to the nearest last place, and a half goes up.
+
+The proofs start at the blocks and chances that were read, and stop at the numbers that are handed
+to the report. They don't say that a run finishes, or fits in memory. src/roster.stet and
+src/history.stet define what playing out a week means, so read them as part of the claims.
 
 ## What's only tested
-That each rule prefers the trips and people that it says, and that the steps above combine into the
-right odds and totals, is tested against a model that plays out every possible week, person by
-person, on small bases. Reading the plan, rounding and the layout of the report are tested by
-examples. That a denominator divides exactly when it's reduced is checked on every call.
+Reading the plan and the options, which forecast the other tables are given, which number goes in
+which cell, the shares covered, the extra block's default length and whether a start is recommended
+are tested by comparing every table of `--exact` with a separate person-by-person model. That's done
+on generated plans, both small ones and ones that are busy on all seven days.
+
+The messages for mistakes, decimals and percentages in a plan and in the report, and the spacing of
+the tables are tested by examples. That a denominator divides exactly when it's reduced is checked on
+every call.
