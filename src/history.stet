@@ -53,6 +53,8 @@ pub proof fn giving_all_keeps_legal(people: [Person], rule: Rule, trip: Trip, co
 
   if count > 0 {
     giving_all_keeps_legal(people, rule, trip, count - 1)
+
+    // The last trip goes to somebody who can take it, or to nobody.
     roster.giving_keeps_legal(give_all(people, rule, trip, count - 1), rule, trip)
   }
 }

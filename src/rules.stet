@@ -102,7 +102,6 @@ pub fn Rule.cover(self, edit crew: Crew, today: Day, length: Length) -> Bool {
   spec trip = Trip { day: today, length }
   spec before = crew.groups
   proof roster.groups_count_their_people(before)
-  proof roster.giving_needs_a_taker(people_of(before), self, trip)
   at = @choose(crew, today, length) else return false
   proof roster.best_group_is_preferred(before, self, trip, at)
   proof roster.giving_takes_one_away(people_of(before), self, trip, before[at].window)

@@ -78,6 +78,7 @@ pub fn Tally.sum(tallies: [Tally]) -> Tally {
 
   var sum = Tally.empty()
   for done, tally in tallies {
+    // The sum has the openings of the tallies so far.
     invariant sum.opened().equals(Ratio.sum(tallies[..done].map(each => each.opened())))
 
     // The same goes for the uncovered trips.

@@ -78,11 +78,8 @@ pub proof fn giving_keeps_alike(a: [Person], b: [Person], rule: Rule, trip: Trip
   require are_alike(a, b, trip.day)
   claim are_alike(give(a, rule, trip), give(b, rule, trip), trip.day)
 
-  prove takers(a, trip.day, trip.length) == takers(b, trip.day, trip.length)
-
   if pick(a, rule, trip) is some(at) {
     block = a[at].block
-    prove is_preferred(a, rule, trip, block)
     alike_end_alike(a, b, trip.day, block.end - trip.day)
     prove every other in b {
       if other.can_take(trip.day, trip.length) {
