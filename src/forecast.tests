@@ -1,4 +1,3 @@
-import arrays
 import ./crew { Group }
 import ./model {
   Block, Blocks, BusyDay, BusyWeek, Draw, Draws, SmallDay, Trip, all_weeks, average, busy_base,
@@ -83,8 +82,9 @@ test "so it does where every day may or may not run short, and the rules all dif
     shares: [2, 1],
   }
 
-  (blocks, draws) =
-    busy_base(arrays.map([4, 3, 2, 2, 4, 2, 4], length => BusyDay { ..day, in_doubt: length }))
+  var week = [day; 7]
+  for at, length in [4, 3, 2, 2, 4, 2, 4] { week[at].in_doubt = length }
+  (blocks, draws) = busy_base(week)
   forecasts = Rule.all.map(rule => Forecast(plan_of(blocks, draws), rule))
   for rule in Rule.all { expect_as_in_model(blocks, draws, rule) }
   expect Set.of(forecasts.map(forecast => forecast.uncovered().exact_text())).size == Rule.all.size
