@@ -1,5 +1,5 @@
 // These tests run the real main on a simulated machine.
-import server/scenarios { CommandResult, run_command }
+import server/scenarios { CommandResult, run_command, write_file }
 import ./model { Block, BlockLength, Blocks, BusyWeek, Draw, Draws, busy_base, usable }
 import ./model_report { plan_text, tables }
 
@@ -158,6 +158,10 @@ test "a plan that can't be used is refused" with scenarios {
       exit_code: 2,
       stderr: "standby: line 1: expected a length, such as 3-day, but found \"3\"\n",
     }
+
+    write_file("latin", [u8(0xe9), '\n'])
+    expect run_command("latin")
+      == CommandResult { exit_code: 2, stderr: "standby: the plan isn't UTF-8 text\n" }
 
     expect run_command("- --extra 0", input: two_people).exit_code == 2
     expect run_command("- --rule fair", input: two_people).exit_code == 2
