@@ -55,3 +55,8 @@ test "odds have to be complete, and given once" {
     == "line 2: Fri already has odds for 1-day trips"
   expect mistake("block Mon 3-day") == "the plan has no trips line, so there's nothing to cover"
 }
+
+test "a comment ends at a carriage return, or at a line separator" {
+  plan = parse_plan("trips Mon 1-day 0 1  # Daily{each("\r", "\u{2028}")}block Mon 3-day")
+  expect plan.blocks == [Group { window: Window(0, 3), people: 1 }]
+}
