@@ -60,3 +60,107 @@ test "a comment ends at a carriage return, or at a line separator" {
   plan = parse_plan("trips Mon 1-day 0 1  # Daily{each("\r", "\u{2028}")}block Mon 3-day")
   expect plan.blocks == [Group { window: Window(0, 3), people: 1 }]
 }
+
+// Every character at which Unicode says that a line ends, and the pair that Windows uses.
+table LineEnd  | text: Str {
+  line_feed    | "\n"
+  windows      | "\r\n"
+  old_mac      | "\r"
+  vertical_tab | "\u{b}"
+  form_feed    | "\u{c}"
+  next_line    | "\u{85}"
+  line         | "\u{2028}"
+  paragraph    | "\u{2029}"
+}
+
+type Spelling = short | full | capitals | small_letters
+type Notation = percent | decimal | fraction
+type Thousandths = Int where 0 <= it <= 500
+
+// The choices that don't change what a line means.
+data Hand { spelling: Spelling, uses_tabs: Bool, has_comment: Bool, end: LineEnd }
+
+fn Hand.day(self, day: Day) -> Text {
+  name = ["Monday", "Tuesday", "Wednesday", "Thursday", "Friday", "Saturday", "Sunday"][day]
+  match @spelling {
+    :short => name[..3]
+    :full => name
+    :capitals => name.upper_ascii()
+    :small_letters => name[..3].lower_ascii()
+  }
+}
+
+fn Hand.line(self, words: List<Text>) -> Text {
+  comment = if @has_comment { "# block Sun 1-day" } else { "" }
+  "{words.join(if @uses_tabs { "\t" } else { "  " })}{comment}{@end.text}"
+}
+
+fn Notation.write(self, thousandths: Int) -> Text {
+  match self {
+    :percent => "{thousandths / 10}.{thousandths % 10}%"
+    :decimal => "{thousandths / 1000}.{(thousandths % 1000).zero_pad(3)}"
+    :fraction => "{thousandths}/1000"
+  }
+}
+
+data BlockLine { start: Day, length: Length, people: Length?, hand: Hand }
+
+fn BlockLine.text(self) -> Text {
+  var words: List<Text> = ["block", @hand.day(@start), "{@length}-day"]
+  if @people is some(people) { words.push("x{people}") }
+  @hand.line(words)
+}
+
+// It's for a range of days, in either order, and for one more day if that's outside the range.
+data TripsLine {
+  ends: (Day, Day),
+  also: Day,
+  shares: (Thousandths, Thousandths),
+  notations: [Notation; 3],
+  hand: Hand,
+}
+
+fn TripsLine.range(self) -> (Day, Day) { (min(@ends.0, @ends.1), max(@ends.0, @ends.1)) }
+fn TripsLine.spans(self, day: Day) -> Bool { @range().0 <= day <= @range().1 }
+fn TripsLine.chances(self) -> [Int; 3] { [@shares.0, 1000 - @shares.0 - @shares.1, @shares.1] }
+
+fn TripsLine.text(self, length: Int) -> Text {
+  var days = "{@hand.day(@range().0)}-{@hand.day(@range().1)}"
+  if not @spans(@also) { days.add(",{@hand.day(@also)}") }
+  var words: List<Text> = ["trips", days, "{length}-day"]
+  for at, thousandths in @chances() { words.push(@notations[at].write(thousandths)) }
+  @hand.line(words)
+}
+
+test "a plan means what its lines say, however they're written" (
+  blocks: List<BlockLine>,
+  trips: [TripsLine; 3],
+) {
+  var text = blocks.map(block => block.text()).join("")
+  for at, line in trips { text.add(line.text(at + 1)) }
+
+  plan = parse_plan(text)
+  expect plan.blocks == blocks.map(block => {
+    Group { window: Window(block.start, block.length), people: block.people else 1 }
+  })
+
+  for day, demands in plan.days {
+    var written = List<(Int, List<Text>)>()
+    for at, line in trips {
+      if line.spans(day) or day == line.also {
+        written.push((at + 1, line.chances().map(top => Fraction(top, 1000).exact_text())))
+      }
+    }
+
+    expect written == demands.map(demand => (Int(demand.length), chances_in(demand.odds)))
+  }
+}
+
+fn chances_in(odds: Odds) -> List<Text> {
+  odds.weights.map(top => Fraction { top, bottom: odds.total }.exact_text())
+}
+
+test "every kind of line end counts as one line" (lines: List<BlockLine>) {
+  text = lines.map(line => line.text()).join("")
+  expect mistake("{text}blok").starts_with("line {lines.size + 1}: ")
+}
