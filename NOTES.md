@@ -36,3 +36,5 @@
   that length can open.
 - A plan is refused if it has no trips line, or gives odds twice for one day and length. A plan with
   no blocks is accepted. A length or a number of people has to fit in 32 bits.
+- A line, and so its comment, ends at LF, CR LF, CR, a vertical tab, a form feed, U+0085, U+2028 or
+  U+2029.

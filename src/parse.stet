@@ -15,7 +15,7 @@ pub data Mistake { message: Text }
 
 pub fn parse_plan(text: Str) -> Plan {
   var plan = Plan { blocks: [], days: List.filled(days_in_week, List<Demand>()) }
-  for index, line in text.trim_prefix("\u{feff}").lines() {
+  for index, line in with_line_feeds(text).lines() {
     add_line(edit plan, line) catch e { fail Mistake { message: "line {index + 1}: {e.message}" } }
   }
 
@@ -24,6 +24,16 @@ pub fn parse_plan(text: Str) -> Plan {
   }
 
   plan
+}
+
+// An editor may show any of these as the end of a line, so a comment mustn't run on past one. The
+// pair comes first, so that it counts once.
+const line_ends: [Str; 7] = ["\r\n", "\r", "\u{b}", "\u{c}", "\u{85}", "\u{2028}", "\u{2029}"]
+
+fn with_line_feeds(text: Str) -> Text {
+  var plain: Text = text
+  for end in line_ends { plain = plain.replace(end, "\n") }
+  plain
 }
 
 fn add_line(edit plan: Plan, line: Str) {
