@@ -56,6 +56,13 @@ test "odds have to be complete, and given once" {
   expect mistake("block Mon 3-day") == "the plan has no trips line, so there's nothing to cover"
 }
 
+test "a wrong total is given as a percentage, or else as a plain fraction" {
+  expect mistake("trips Mon 1-day 33.3% 33.3% 33.3%")
+    == "line 1: the chances of 0, 1, 2... trips add up to 99.9%, and not to 100%"
+  expect mistake("trips Mon 1-day 1/3 1/3")
+    == "line 1: the chances of 0, 1, 2... trips add up to 2/3, and not to 100%"
+}
+
 test "a comment ends at a carriage return, or at a line separator" {
   plan = parse_plan("trips Mon 1-day 0 1  # Daily{each("\r", "\u{2028}")}block Mon 3-day")
   expect plan.blocks == [Group { window: Window(0, 3), people: 1 }]
