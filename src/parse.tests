@@ -171,3 +171,22 @@ test "every kind of line end counts as one line" (lines: List<BlockLine>) {
   text = lines.map(line => line.text()).join("")
   expect mistake("{text}blok").starts_with("line {lines.size + 1}: ")
 }
+
+type Bottom = Int where 1 <= it <= 1000
+
+// Returns the total that's reported for these two chances, or none if they're accepted.
+fn reported_total(first: Str, second: Str) -> Text? {
+  rest = try mistake("trips Mon 1-day {first} {second}").cut_text("add up to ").1
+  "{rest.cut(',').0}"
+}
+
+test "a wrong total is exact, and a plan could have it" (a: u8, b: Bottom, c: u8, d: Bottom) {
+  sum = Fraction(a * d + c * b, b * d).exact_text()
+  expect (reported_total("{a}/{b}", "{c}/{d}").map(total => chance(total)) else "1") == sum
+}
+
+test "it's a percentage if decimals can hold it" (a: Thousandths, b: u16, notation: Notation) {
+  sum = a + Int(b)
+  tenths = if sum % 10 == 0 { "" } else { ".{sum % 10}" }
+  expect (reported_total(notation.write(a), notation.write(b)) else "100%") == "{sum / 10}{tenths}%"
+}
