@@ -106,3 +106,11 @@ pub fn Fraction.percent_text(self) -> Text {
   if hundredths == whole(10_000) and @top != @bottom { return ">99.99%" }
   "{decimal_text(hundredths, 2)}%"
 }
+
+// Writes a chance without rounding it, as in "99.9%", or as in "2/3" if its decimals never end.
+pub fn Fraction.exact_chance_text(self) -> Text {
+  places = @bottom.bit_length()  // Decimals that end need a place for each 2 or 5 in `bottom`.
+  units = @times(100).rounded(places)
+  is_exact = units.mul(@bottom) == @times(100).top.mul(whole(10).pow(places))
+  if is_exact { "{decimal_text(units, places).without_trailing_zeros()}%" } else { @exact_text() }
+}

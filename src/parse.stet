@@ -107,8 +107,8 @@ fn parse_odds(words: [Str]) -> Odds {
   })
 
   Odds(chances) catch e {
-    sum = e.sum.times(100).exact_text()
-    fail Mistake { message: "the chances of 0, 1, 2... trips add up to {sum}%, and not to 100%" }
+    sum = e.sum.exact_chance_text()
+    fail Mistake { message: "the chances of 0, 1, 2... trips add up to {sum}, and not to 100%" }
   }
 }
 
