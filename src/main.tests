@@ -143,6 +143,14 @@ test "no start is recommended if none helps" with scenarios {
   })
 }
 
+test "a gain that rounding hides is still put as a gain" with scenarios {
+  plan = "block Mon 7-day x5\ntrips Mon-Fri 2-day 90% 9% 0.9% 0.1%"
+  with_tool(() => {
+    expect section_of("", plan, "One extra").last()
+      == "Start it on Mon: expected uncovered trips fall by less than 0.0001."
+  })
+}
+
 test "a rounded row still adds up" with scenarios {
   with_tool(() => {
     expect section_of("--rule roomiest", two_people, "Expected trips")[3]
