@@ -29,6 +29,13 @@ fn squeezed(section: Str) -> List<Text> {
   section.lines().map(line => line.words().list().join(" "))
 }
 
+fn ten_thousandths(top: Int, bottom: Int) -> Int { (top * 20_000 + bottom) / (2 * bottom) }
+
+fn four_places(top: Int, bottom: Int) -> Text {
+  units = ten_thousandths(top, bottom)
+  "{units / 10_000}.{(units % 10_000).zero_pad(4)}"
+}
+
 fn expect_as_in_model(blocks: [Block], draws: [Draw], rule: Rule?, extra: BlockLength?) {
   var arguments = "- --exact"
   if rule is some(named) { arguments.add(" --rule {named.name}") }
@@ -148,6 +155,26 @@ test "a gain that rounding hides is still put as a gain" with scenarios {
   with_tool(() => {
     expect section_of("", plan, "One extra").last()
       == "Start it on Mon: expected uncovered trips fall by less than 0.0001."
+  })
+}
+
+type Gain = Int where 1 <= it <= 200
+type Loss = Int where 0 <= it <= 1_000_000
+
+// The extra block saves Monday's trip, and is too short for Tuesday's. Both are in millionths.
+test "the advice always shows a fall, and a true one" (gain: Gain, loss: Loss) with scenarios {
+  plan = "trips Mon 1-day {1_000_000 - gain}/1000000 {gain}/1000000\n"
+    + "trips Tue 2-day {1_000_000 - loss}/1000000 {loss}/1000000"
+  with_tool(() => {
+    advice = section_of("--extra 1", plan, "One extra").last() else panic("a section has lines")
+    match advice.trim_suffix(".").words().list()[8..] {
+      ["from", before, "to", after] => {
+        expect before != after
+        expect before == four_places(loss + gain, 1_000_000)
+        expect after == four_places(loss, 1_000_000)
+      }
+      rest => expect rest.join(" ") == "by less than 0.0001" and gain < 100
+    }
   })
 }
 
