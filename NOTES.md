@@ -28,7 +28,8 @@
 - The extra block is as long as the plan's longest block or trip, unless `--extra` says otherwise.
   The rules aren't compared again once it's added.
 - All that tie exactly are marked "best", and the first is the one that's picked. If no start leaves
-  fewer trips uncovered than having no extra block, none is recommended.
+  fewer trips uncovered than having no extra block, none is recommended. A gain that's too small to
+  show in four places is still recommended, as a fall "by less than 0.0001".
 - Numbers are rounded to four places, and a half goes up. Covered trips are printed as the rounded
   openings less the rounded uncovered trips, so that a row adds up. A column may miss its total in
   the last place.

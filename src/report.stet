@@ -2,7 +2,7 @@
 import unicode { Align, format_table }
 import ./choice { Choice }
 import ./forecast { Forecast, Outcome, total }
-import ./fraction { Fraction, decimal_text }
+import ./fraction { Fraction, decimal_text, whole }
 import ./tally { Tally }
 import ./week { Length, day_names }
 
@@ -32,6 +32,12 @@ fn Style.covered(self, tally: Tally) -> Text {
   covered = openings.checked_sub(tally.expected_uncovered().rounded(places))
     else panic("no more trips are uncovered than open")
   decimal_text(covered, places)
+}
+
+// Two numbers that are rounded to the same differ by less than the last place.
+fn Style.fall(self, before: Fraction, after: Fraction) -> Text {
+  (from, to) = (@number(before), @number(after))
+  if from == to { "by less than {decimal_text(whole(1), places)}" } else { "from {from} to {to}" }
 }
 
 // The first column has the names of the rows, and the others have numbers.
@@ -142,8 +148,8 @@ pub fn starts_compared(without: Forecast, choice: Choice, length: Length, style:
   }
 
   advice = if helps {
-    "Start it on {day_names[choice.best]}: expected uncovered trips fall from "
-      + "{style.number(without.uncovered())} to {style.number(choice.winner().uncovered())}."
+    fall = style.fall(without.uncovered(), choice.winner().uncovered())
+    "Start it on {day_names[choice.best]}: expected uncovered trips fall {fall}."
   } else {
     "No start leaves fewer trips uncovered."
   }
