@@ -63,14 +63,70 @@ test "so it is at a busy base" (week: BusyWeek, rule: Rule?, extra: BlockLength?
   with_tool(() => expect_as_in_model(blocks, draws, rule, extra))
 }
 
+// Reads a cell of the exact report, such as "3/8" or "2".
+fn fraction_in(cell: Str) -> (Int, Int)? {
+  (top, bottom) = cell.cut('/')
+  (try top.to_int(), try (bottom else "1").to_int())
+}
+
+fn percentage(top: Int, bottom: Int) -> Text {
+  units = ten_thousandths(top, bottom)
+  if units == 0 and top > 0 { return "<0.01%" }
+  if units == 10_000 and top < bottom { return ">99.99%" }
+  "{units / 100}.{(units % 100).zero_pad(2)}%"
+}
+
+// Rounds a row of the exact report. Its cells are counts up to `first_chance`, and then chances.
+fn rounded_row(row: Str, first_chance: Int) -> List<Text> {
+  var cells = List<Text>()
+  for at, cell in row.words().list() {
+    cells.push(match fraction_in(cell) {
+      some((top, bottom)) if at < first_chance => four_places(top, bottom)
+      some((top, bottom)) => percentage(top, bottom)
+      none => cell
+    })
+  }
+
+  cells
+}
+
+fn units_in(cell: Str) -> Int { cell.replace(".", "").to_int() else panic("it's a decimal") }
+
+test "the usual report is the exact one, rounded" (week: BusyWeek) with scenarios {
+  (blocks, draws) = busy_base(week)
+  with_tool(() => {
+    exact = run_command("- --exact", input: plan_text(blocks, draws)).stdout.split_text("\n\n")
+    usual = run_command("-", input: plan_text(blocks, draws)).stdout.split_text("\n\n")
+
+    // Each table's number of rows, and the first of its columns that has chances.
+    tables = [(4, 3), (8, 4), (8, 1), (7, Int.max_value()), (7, 1), (8, 3)]
+    for at, (rows, first_chance) in tables {
+      for row in 2..2 + rows {
+        var cells = rounded_row(exact[at].lines()[row], first_chance)
+
+        // In the trips by day, those that are covered make the row add up.
+        if at == 1 {
+          cells[2] = four_places(units_in(cells[1]) - units_in(cells[3]), 10_000)
+        }
+
+        expect squeezed(usual[at])[row] == cells.join(" ")
+      }
+    }
+  })
+}
+
 test "the rules are compared, and the first of the best is the one that's reported" with scenarios {
   with_tool(() => {
-    expect section_of("", two_people, "Assignment rules")[1..6] == [
+    expect section_of("", two_people, "Assignment rules")[1..] == [
       "Rule Uncovered trips Uncovered trip days Chance all covered",
       "tightest 0.0000 0.0000 100.00% best",
       "roomiest 0.1667 0.3333 83.33%",
       "matching 0.0000 0.0000 100.00% best",
       "shortest 0.0000 0.0000 100.00% best",
+      "tightest: longest trip first, to the person with the fewest days left",
+      "roomiest: longest trip first, to the person with the most days left",
+      "matching: longest trip first, to an exact fit, or else the most days left",
+      "shortest: shortest trip first, to the person with the fewest days left",
     ]
 
     expect section_of("", two_people, "Expected trips")[0].ends_with("(rule: tightest)")
