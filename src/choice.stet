@@ -8,18 +8,16 @@ import ./week { Day, Length, days_in_week }
 // `best` is a position in `forecasts`.
 pub type Choice { pub readonly forecasts: List<Forecast>, pub readonly best: Size }
   where best < forecasts.size
+  claim every other in @forecasts { @forecasts[@best].uncovered().is_at_most(other.uncovered()) }
+
+  // A tie goes to the first.
+  claim every other in @forecasts[..@best] {
+    not other.uncovered().is_at_most(@forecasts[@best].uncovered())
+  }
 
 fn Choice.new(take forecasts: List<Forecast>) -> Choice {
   require forecasts.size > 0
   claim identical(result.forecasts, old forecasts)
-  claim every other in result.forecasts {
-    result.winner().uncovered().is_at_most(other.uncovered())
-  }
-
-  // A tie goes to the first.
-  claim every other in result.forecasts[..result.best] {
-    not other.uncovered().is_at_most(result.winner().uncovered())
-  }
 
   best = find_least(forecasts.map(forecast => forecast.uncovered()))
   Choice { forecasts, best }

@@ -231,4 +231,8 @@ pub fn Forecast.uncovered_days(self) -> Fraction {
 }
 
 // Returns the chance that no trip goes uncovered all week.
-pub fn Forecast.all_covered(self) -> Fraction { @days[days_in_week - 1].all_covered_so_far }
+pub fn Forecast.all_covered(self) -> Fraction {
+  claim @days.last() is some(sunday) and result == sunday.all_covered_so_far
+
+  @days[days_in_week - 1].all_covered_so_far
+}

@@ -21,15 +21,21 @@ data Options {
 
 Options is cli.Cli { plan as "PLAN", rule as "--rule", extra as "--extra DAYS" }
 
+// The report is on the rule that was named, or else on the best.
+spec fn is_reported(forecast: Forecast, plan: Plan, rule: Rule?) -> Bool {
+  identical(forecast, Forecast(plan, rule else compare_rules(plan).winner().rule))
+}
+
 fn full_report(plan: Plan, rule: Rule?, extra: Length, style: Style) -> Text {
-  // The report is on the rule that was named, or else on the best.
-  claim before report.trips_by_day(forecast, _) {
-    identical(forecast, Forecast(plan, rule else compare_rules(plan).winner().rule))
-  }
+  claim before report.rules_compared(choice, _) { identical(choice, compare_rules(plan)) }
+  claim before report.trips_by_day(forecast, _) { is_reported(forecast, plan, rule) }
+  claim before report.cover_by_length(forecast, _) { is_reported(forecast, plan, rule) }
+  claim before report.people_free(forecast, _) { is_reported(forecast, plan, rule) }
+  claim before report.morning_odds(forecast, _) { is_reported(forecast, plan, rule) }
 
   // The extra block is tried on the same plan under that rule, and is set beside that forecast.
   claim before report.starts_compared(without, starts, length, _) {
-    identical(without, Forecast(plan, rule else compare_rules(plan).winner().rule))
+    is_reported(without, plan, rule)
       and identical(starts, compare_starts(plan, without.rule, extra))
       and length == extra
   }

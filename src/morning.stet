@@ -100,7 +100,11 @@ fn increase(edit sums: Map<Int, Nat>, key: Int, amount: Nat) {
 }
 
 // Returns each number of days that a free person could have left.
-pub fn Morning.days_left(self) -> List<Int> { @people.keys() }
+pub fn Morning.days_left(self) -> List<Int> {
+  claim every days: Length { result.has(days) or @expected(:with_left(days)).top == 0 }
+
+  @people.keys()
+}
 
 // Returns the expected number of free people who have exactly this many days left.
 pub fn Morning.people_with(self, days_left: Int) -> Fraction {

@@ -105,9 +105,23 @@ pub fn Tally.sum(tallies: [Tally]) -> Tally {
   sum
 }
 
-pub fn Tally.expected_openings(self) -> Fraction { Fraction { top: @openings, bottom: @scale } }
-pub fn Tally.expected_covered(self) -> Fraction { Fraction { top: @covered, bottom: @scale } }
-pub fn Tally.expected_uncovered(self) -> Fraction { Fraction { top: @uncovered, bottom: @scale } }
+pub fn Tally.expected_openings(self) -> Fraction {
+  claim result.value() == @opened()
+
+  Fraction { top: @openings, bottom: @scale }
+}
+
+pub fn Tally.expected_uncovered(self) -> Fraction {
+  claim result.value() == @lost()
+
+  Fraction { top: @uncovered, bottom: @scale }
+}
+
+pub fn Tally.expected_covered(self) -> Fraction {
+  claim result.value().plus(@lost()).equals(@opened())
+
+  Fraction { top: @covered, bottom: @scale }
+}
 
 // Returns the share of the openings that are covered, or none if no trip can open.
 pub fn Tally.covered_share(self) -> Fraction? {
