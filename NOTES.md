@@ -1,11 +1,22 @@
 # Notes
 
 ## Open questions about the spec
+- **How big is "a small base", and how long are its blocks?** No plan is refused for its size, so one
+  can run until memory is gone. With four lengths of trip a day, 8 people whose blocks all end on
+  different days of the next two weeks take 20 seconds, and 20 such people fill 17 GB in 40 seconds.
+  The alternatives are to refuse a plan past some limit, or to count together everybody who has more
+  days than any trip needs, which would merge their columns in the table of days left.
+- **Should the rule be chosen again with the extra block?** It isn't: every start is tried under the
+  reported rule, so another start may do better under another rule. With no blocks,
+  `trips Mon 3-day 0 1` and `trips Mon-Wed 1-day 0 1`, the pick is Tuesday, which leaves 2 trips
+  uncovered, but Monday leaves 1 under `--rule shortest`. Trying every pair of rule and start would
+  take about three times as long, and the advice would have to name a rule too.
 - **Are openings independent?** The spec gives "daily odds by length" and nothing that links them,
   so each day and each length is drawn by itself. A storm that opens many trips together would
   leave more uncovered than is reported.
 - **Is there rest after a trip?** None is added. Somebody who takes a 2-day trip on Monday is back
-  on standby on Wednesday, if the block lasts that long. To allow for rest, lengthen the trip.
+  on standby on Wednesday, if the block lasts that long. Lengthening the trip to allow for rest
+  overstates what's uncovered, since the rest then has to fit inside the block too.
 - **What makes a rule or a start "best"?** The fewest expected uncovered trips in the week. A 4-day
   trip counts the same as a 1-day trip, so the days of uncovered flying are shown beside it.
 
@@ -17,7 +28,8 @@
 5. No trip goes uncovered while somebody who could take it is free.
 6. The odds are exact: no way that the week could go is dropped, and nothing is rounded until it's
    printed.
-7. No other start for the extra block leaves fewer trips uncovered than the one that's picked.
+7. Under the reported rule, no other start for the extra block leaves fewer trips uncovered than the
+   one that's picked.
 
 ## Other rules
 - A day's openings are all known that morning. A trip that isn't covered on its day is lost, and
@@ -26,7 +38,6 @@
 - Only trips that open from Monday to Sunday count, so an extra block gets no credit for its days
   in the next week. It's for one person, and starts on one of those seven days.
 - The extra block is as long as the plan's longest block or trip, unless `--extra` says otherwise.
-  The rules aren't compared again once it's added.
 - All that tie exactly are marked "best", and the first is the one that's picked. If no start leaves
   fewer trips uncovered than having no extra block, none is recommended. A gain that's too small to
   show in four places is still recommended, as a fall "by less than 0.0001".

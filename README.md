@@ -38,9 +38,11 @@ independent of the others. NOTES.md has the other assumptions.
 | matching | the longest trip | exactly enough days, or else the most |
 | shortest | the shortest trip | the fewest days left that are enough |
 
-Time and memory grow steeply with the base. The example's 9 people take under a tenth of a second,
-33 people with up to 12 openings a day take about 2 seconds, and 44 with up to 16 take about 15
-seconds and 550 MB.
+Time and memory grow steeply with the base, and most of all with long blocks that end on different
+days. The example's 9 people take under a tenth of a second. With blocks of up to five days, 33 people
+with up to 12 openings a day take about 2 seconds, and 44 with up to 16 take about 15 seconds and
+550 MB. But just 8 people with blocks of 10, 11 and so on to 17 days take about 20 seconds for those
+12 openings, and each one more takes about five times as long. Nothing stops a run that's too big.
 
 ## What's proved
 These hold for every plan that has been read, of any size.
@@ -61,20 +63,24 @@ These hold for every plan that has been read, of any size.
 - Under a given rule, the forecast for a day is the same whatever the odds for later days are.
 - No other rule of the four, and no other start under the reported rule, leaves fewer uncovered
   trips in the week than the one that's picked. A tie goes to the first.
-- The table of trips by day is given the forecast of the rule that `--rule` names, or else of the
-  best. The extra block is tried under that same rule.
-- A fraction is rounded to the nearest last place, and a half goes up.
+- The first table is given all four rules' forecasts. The others are given the forecast of the rule
+  that `--rule` names, or else of the best, and the extra block is tried under that same rule.
+- A fraction is rounded to the nearest last place, and a half goes up. The Covered column is the
+  difference of two rounded numbers, so that its row adds up, and may be one off in the last place.
 
 The proofs start at the blocks and chances that were read, and stop at the numbers that are handed
 to the report. They don't say that a run finishes, or fits in memory. src/roster.stet and
 src/history.stet define what playing out a week means, so read them as part of the claims.
 
 ## What's only tested
-Reading the plan and the options, which forecast the other tables are given, which number goes in
-which cell, the shares covered, the extra block's default length and whether a start is recommended
-are tested by comparing every table of `--exact` with a separate person-by-person model. That's done
-on generated plans, both small ones and ones that are busy on all seven days.
+Reading the plan and the options, which number goes in which cell, the shares covered, the extra
+block's default length and whether a start is recommended are tested by comparing every table of
+`--exact` with a separate person-by-person model. That's done on generated plans, both small ones and
+ones that are busy on all seven days.
 
-The messages for mistakes, decimals and percentages in a plan and in the report, and the spacing of
-the tables are tested by examples. That a denominator divides exactly when it's reduced is checked on
-every call.
+Generated tests also check that a plan means the same with any day names, ranges, notation for
+chances and line ends, that every cell of the usual report is the exact one rounded, that the advice
+shows a true fall, and that the total in a refused line's message is exact.
+
+The other messages for mistakes, the rules' summaries and the spacing of the tables are tested by
+examples. That a denominator divides exactly when it's reduced is checked on every call.
