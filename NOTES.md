@@ -1,24 +1,7 @@
 # Notes
 
 ## Open questions about the spec
-- **How big is "a small base", and how long are its blocks?** No plan is refused for its size, so one
-  can run until memory is gone. With four lengths of trip a day, 8 people whose blocks all end on
-  different days of the next two weeks take 20 seconds, and 20 such people fill 17 GB in 40 seconds.
-  The alternatives are to refuse a plan past some limit, or to count together everybody who has more
-  days than any trip needs, which would merge their columns in the table of days left.
-- **Should the rule be chosen again with the extra block?** It isn't: every start is tried under the
-  reported rule, so another start may do better under another rule. With no blocks,
-  `trips Mon 3-day 0 1` and `trips Mon-Wed 1-day 0 1`, the pick is Tuesday, which leaves 2 trips
-  uncovered, but Monday leaves 1 under `--rule shortest`. Trying every pair of rule and start would
-  take about three times as long, and the advice would have to name a rule too.
-- **Are openings independent?** The spec gives "daily odds by length" and nothing that links them,
-  so each day and each length is drawn by itself. A storm that opens many trips together would
-  leave more uncovered than is reported.
-- **Is there rest after a trip?** None is added. Somebody who takes a 2-day trip on Monday is back
-  on standby on Wednesday, if the block lasts that long. Lengthening the trip to allow for rest
-  overstates what's uncovered, since the rest then has to fit inside the block too.
-- **What makes a rule or a start "best"?** The fewest expected uncovered trips in the week. A 4-day
-  trip counts the same as a 1-day trip, so the days of uncovered flying are shown beside it.
+None.
 
 ## Rules that must always hold
 1. Nobody is assigned to overlapping trips.
@@ -30,8 +13,24 @@
    printed.
 7. Under the reported rule, no other start for the extra block leaves fewer trips uncovered than the
    one that's picked.
+8. Counting people together changes no chance, no number of trips and no choice of rule or start.
+9. A run prints the whole exact report or refuses. It never drops a way that the week could go in
+   order to fit.
 
 ## Other rules
+- Each day and each length opens independently.
+- No rest is added after a trip. Somebody who takes a 2-day trip on Monday is back on standby on
+  Wednesday, if the block lasts that long.
+- "Best" means the fewest expected uncovered trips in the week, whatever their lengths.
+- The extra block is tried under the reported rule alone. A scheduler works to one rule, and can name
+  another.
+- If the plan has a block of more than 7 days, the table of days left counts in one column everybody
+  who has more days left that morning than the longest trip. That's the greatest length that any trips
+  line names, even one whose trips never open. The column comes just before Total, is headed `5+ left`
+  if the longest trip is 4 days, and appears only if somebody can be in it. `--extra` has no say in it.
+- A base that's too big is refused, with exit code 2, nothing on standard output, and a message that
+  says "too big" and what to cut down. The limit depends only on the plan and the options. One forecast
+  that passes it is enough, even if it's for a rule that isn't reported, or for the extra block.
 - A day's openings are all known that morning. A trip that isn't covered on its day is lost, and
   doesn't wait for the next.
 - Each block is a separate set of people. Two blocks in a row aren't joined for one long trip.
