@@ -31,6 +31,9 @@ The week runs from Monday to Sunday. For a block that began last week, give the 
 the person is free, and the days that they have left then. Each day and each length is taken to be
 independent of the others. NOTES.md has the other assumptions.
 
+If any block has more than 7 days, the table of days left has one column, such as `5+ left`, for
+everybody who has more days than the plan's longest trip.
+
 | Rule | Fills first | Gives the trip to the person with |
 |-|-|-|
 | tightest | the longest trip | the fewest days left that are enough |

@@ -24,7 +24,9 @@ pub data DayForecast {
   all_covered_so_far: Fraction,  // The same, for this day and all before it.
 }
 
-pub data Forecast { rule: Rule, days: List<DayForecast> } where days.size == days_in_week
+// People who have at least `merged_from` days left on a morning are counted together.
+pub data Forecast { rule: Rule, merged_from: Length?, days: List<DayForecast> }
+  where days.size == days_in_week
 
 // Puts a day's demands in the order in which the rule fills them.
 fn in_turn(demands: [Demand], rule: Rule) -> List<Demand> {
@@ -78,7 +80,7 @@ spec fn DayForecast.is_exact(self, past: History, today: Day, draws: [history.Dr
 }
 
 pub fn Forecast.new(plan: Plan, rule: Rule) -> Forecast {
-  claim result.rule == rule
+  claim result.rule == rule and result.merged_from == plan.merged_from()
 
   // Every number is what you'd get by playing out every possible week, person by person.
   claim every today: Day {
@@ -103,7 +105,7 @@ pub fn Forecast.new(plan: Plan, rule: Rule) -> Forecast {
     days.push(play_day(edit spread, rule, today, in_turn(demands, rule)))
   }
 
-  Forecast { rule, days }
+  Forecast { rule, merged_from: plan.merged_from(), days }
 }
 
 // Two plans that differ only in the odds after `today` have the same forecast up to then.

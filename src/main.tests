@@ -174,6 +174,92 @@ test "each morning's people are counted by the days that they have left" with sc
   })
 }
 
+fn days_left_header(arguments: Str, plan: Str) -> Text {
+  section_of(arguments, plan, "Expected people")[1]
+}
+
+test "a block of over 7 days puts everybody who outlasts any trip in one column" with scenarios {
+  with_tool(() => {
+    trips = "trips Mon 2-day 0 1\n"
+    expect days_left_header("", trips + "block Sun 8-day") == "Day 3+ left Total"
+    expect days_left_header("--extra 12", trips + "block Sun 7-day") == "Day 7 left Total"
+
+    // A line names its length even if no such trip can open.
+    never_opens = "trips Tue 7-day 1\nblock Sat 8-day"
+    expect days_left_header("", trips + never_opens) == "Day 7 left 8+ left Total"
+
+    // Nobody has more days than the longest trip, so there's no such column.
+    expect days_left_header("", "trips Mon 8-day 0 1\nblock Sun 8-day") == "Day 8 left Total"
+  })
+}
+
+fn expect_report(arguments: Str, plan: Str, expected: [u8]) {
+  with_tool(() => {
+    expect run_command("- {arguments}", input: plan)
+      == CommandResult { exit_code: 0, stdout: expected.utf8_lossy() }
+  })
+}
+
+const eight_days_report: [u8] = embed "../test/reports/eight-days.txt"
+
+test "a whole report for a block of 8 days" with scenarios {
+  plan = """
+    block Mon 8-day
+    block Mon 3-day
+    trips Mon-Sun 2-day 50% 50%
+    """
+  expect_report("", plan, eight_days_report)
+}
+
+const seven_days_report: [u8] = embed "../test/reports/seven-days.txt"
+
+test "a whole report for a block of 7 days and a longer extra one" with scenarios {
+  plan = """
+    block Mon 7-day
+    block Mon 3-day
+    trips Mon-Sun 2-day 50% 50%
+    """
+  expect_report("--extra 12", plan, seven_days_report)
+}
+
+const ends_in_reach_report: [u8] = embed "../test/reports/ends-in-reach.txt"
+
+test "a whole report in which a long block comes within reach of a trip on Sunday" with scenarios {
+  plan = """
+    block Mon 9-day
+    block Mon 10-day
+    block Wed 17-day
+    trips Fri-Sun 3-day 1/2 1/2
+    trips Sat,Sun 1-day 1/3 1/3 1/3
+    """
+  expect_report("--rule matching --exact", plan, ends_in_reach_report)
+}
+
+const long_trip_report: [u8] = embed "../test/reports/long-trip.txt"
+
+test "a whole report in which no block outlasts the longest trip" with scenarios {
+  plan = """
+    block Mon 9-day
+    block Tue 4-day
+    trips Mon,Tue 9-day 75% 25%
+    trips Wed-Sun 1-day 50% 50%
+    """
+  expect_report("", plan, long_trip_report)
+}
+
+const late_start_report: [u8] = embed "../test/reports/late-start.txt"
+
+test "a whole report for long blocks that start late in the week" with scenarios {
+  plan = """
+    block Thu 21-day x2
+    block Mon 5-day
+    block Sat 4-day
+    trips Mon 3-day 60% 40%
+    trips Tue-Sun 1-day 20% 50% 30%
+    """
+  expect_report("--rule roomiest --extra 3", plan, late_start_report)
+}
+
 test "each start is tried for the extra block" with scenarios {
   // A block from Tuesday ends too soon for Wednesday's trip, and one from Thursday starts too late.
   plan = "trips Mon 1-day 3/4 1/4\ntrips Wed 2-day 1/2 1/2\ntrips Thu 1-day 4/5 1/5"

@@ -33,13 +33,14 @@ pub fn tables(
   rule = named else rules[best]
   weeks = all_weeks(blocks, draws, rule)
   lengths = Set.of(draws.map(draw => Int(draw.length))).keys().sorted()
+  longest_trip = lengths.max() else panic("a plan has trips")
   longest = (blocks.map(block => Int(block.days)) + lengths).max() else panic("a plan has trips")
 
   [
     rules_table(by_rule, loss(by_rule[best])),
     trips_table(weeks, rule),
     shares_table(weeks, lengths),
-    people_table(weeks),
+    people_table(weeks, blocks.any(block => block.days > 7), longest_trip),
     mornings_table(weeks, lengths),
     starts_table(blocks, draws, rule, extra else longest),
   ]
@@ -111,17 +112,23 @@ fn shares_table(weeks: [Week], lengths: [Int]) -> List<Text> {
   ["Share of openings covered, by trip length", length_header(lengths)] + body
 }
 
-fn people_table(weeks: [Week]) -> List<Text> {
+fn heading(left: Int, has_long_block: Bool, longest_trip: Int) -> Text {
+  if has_long_block and left > longest_trip { "{longest_trip + 1}+ left" } else { "{left} left" }
+}
+
+fn people_table(weeks: [Week], has_long_block: Bool, longest_trip: Int) -> List<Text> {
   var seen = Set<Int>()
   for week in weeks {
     for day in 0..7 { seen.extend(week.free_on(day)) }
   }
 
-  amounts = seen.keys().sorted()
-  header = "Day {amounts.map(left => "{left} left ").join("")}Total"
+  var columns = seen.keys().sorted().map(left => heading(left, has_long_block, longest_trip))
+  columns.dedup()
+  header = (["Day"] + columns + ["Total"]).join(" ")
   ["Expected people free each morning, by days left", header] + rows(day => {
-    amounts.map(left => average(weeks, week => week.free_on(day).count(each => each == left)))
-      + [average(weeks, week => week.free_on(day).size)]
+    columns.map(column => average(weeks, week => {
+      week.free_on(day).count(left => heading(left, has_long_block, longest_trip) == column)
+    })) + [average(weeks, week => week.free_on(day).size)]
   })
 }
 

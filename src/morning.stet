@@ -18,14 +18,16 @@ pub type Morning {
 
 // What can be asked about the people who are free.
 pub spec type Headcount =
-  | in_all             // How many there are.
-  | with_left(Length)  // How many have exactly this many days left.
-  | any_for(Length)    // 1 if any of them could take a trip this long, and otherwise 0.
+  | in_all                 // How many there are.
+  | with_left(Length)      // How many have exactly this many days left.
+  | with_at_least(Length)  // How many have this many or more.
+  | any_for(Length)        // 1 if any of them could take a trip this long, and otherwise 0.
 
 pub spec fn Headcount.of(self, people: [Person], day: Day) -> Int {
   match self {
     :in_all => takers(people, day, 1)
     :with_left(days) => ending(people, day, day + days)
+    :with_at_least(days) => takers(people, day, days)
     :any_for(length) => if takers(people, day, length) > 0 { 1 } else { 0 }
   }
 }
@@ -39,7 +41,7 @@ spec fn Headcount.includes(self, days_left: Int) -> Bool {
   match self {
     :in_all => true
     :with_left(days) => days_left == days
-    :any_for(length) => days_left >= length
+    :with_at_least(days) | :any_for(days) => days_left >= days
   }
 }
 
@@ -111,6 +113,13 @@ pub fn Morning.people_with(self, days_left: Int) -> Fraction {
   claim if Length.of(days_left) is some(days) { result.value() == @expected(:with_left(days)) }
 
   @sum_where(@people, days => days == days_left)
+}
+
+// Returns the expected number of free people who have this many days left, or more.
+pub fn Morning.people_with_at_least(self, days_left: Length) -> Fraction {
+  claim result.value() == @expected(:with_at_least(days_left))
+
+  @sum_where(@people, days => days >= days_left)
 }
 
 // Returns the expected number of free people.

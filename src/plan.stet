@@ -17,16 +17,28 @@ pub fn Plan.with_block(self, start: Day, length: Length) -> Plan {
   Plan { ..self, blocks: @blocks + [Group { window: Window(start, length), people: 1 }] }
 }
 
-// Returns the length of the longest block or trip, which is the default for an extra block.
-pub fn Plan.longest(self) -> Length {
+fn Plan.longest_block(self) -> Length {
   var longest: Length = 1
   for block in @blocks {
     longest = max(longest, block.window.end - block.window.first)
   }
 
+  longest
+}
+
+fn Plan.longest_trip(self) -> Length {
+  var longest: Length = 1
   for demands in @days {
     for demand in demands { longest = max(longest, demand.length) }
   }
 
   longest
+}
+
+// Returns the length of the longest block or trip, which is the default for an extra block.
+pub fn Plan.longest(self) -> Length { max(@longest_block(), @longest_trip()) }
+
+// People who have at least this many days left are counted together. It's none if nobody is.
+pub fn Plan.merged_from(self) -> Length? {
+  if @longest_block() > days_in_week { Length.of(@longest_trip() + 1) } else { none }
 }

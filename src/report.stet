@@ -118,14 +118,24 @@ fn covered_shares(outcomes: [Outcome], lengths: [Length], style: Style) -> List<
 }
 
 pub fn people_free(forecast: Forecast, style: Style) -> Text {
-  amounts = Set.of(forecast.days.flat_map(day => day.morning.days_left())).keys().sorted()
+  var amounts = Set.of(forecast.days.flat_map(day => day.morning.days_left())).keys().sorted()
+  var merged: Length? = none
+  if forecast.merged_from is some(from) and amounts.any(days => days >= from) {
+    amounts.retain(days => days < from)
+    merged = from
+  }
+
   var rows = List<List<Text>>()
   for today, day in forecast.days {
-    people = amounts.map(days => day.morning.people_with(days)) + [day.morning.people_free()]
+    var people = amounts.map(days => day.morning.people_with(days))
+    if merged is some(from) { people.push(day.morning.people_with_at_least(from)) }
+    people.push(day.morning.people_free())
     rows.push(row(day_names[today], people.map(each => style.number(each))))
   }
 
-  header = row("Day", amounts.map(days => "{days} left") + ["Total"])
+  var header = row("Day", amounts.map(days => "{days} left"))
+  if merged is some(from) { header.push("{from}+ left") }
+  header.push("Total")
   section("Expected people free each morning, by days left", header, rows)
 }
 
