@@ -24,7 +24,8 @@ pub data DayForecast {
   all_covered_so_far: Fraction,  // The same, for this day and all before it.
 }
 
-// People who have at least `merged_from` days left on a morning are counted together.
+// People who have at least `merged_from` days left on a morning are counted together, so a Morning
+// can't say how many more than that they have.
 pub data Forecast { rule: Rule, merged_from: Length?, days: List<DayForecast> }
   where days.size == days_in_week
 
@@ -91,8 +92,9 @@ pub fn Forecast.new(plan: Plan, rule: Rule) -> Forecast {
     )
   }
 
-  crew = Crew(plan.blocks)
-  proof roster.groups_count_their_people(plan.blocks)
+  shortened = plan.shortened()
+  crew = Crew(shortened.blocks)
+  proof roster.groups_count_their_people(shortened.blocks)
   proof roster.groups_count_their_people(crew.groups)
   var spread = Spread.certain(crew), days = List<DayForecast>()
   for today, demands in plan.days {

@@ -4,7 +4,7 @@ import ./model {
   usable,
 }
 import ./odds { Odds }
-import ./week { Window }
+import ./week { Window, max_length }
 
 fn plan_of(blocks: [Block], draws: [Draw]) -> Plan {
   var days = List.filled(7, List<Demand>())
@@ -20,6 +20,7 @@ fn plan_of(blocks: [Block], draws: [Draw]) -> Plan {
 fn expect_as_in_model(blocks: [Block], draws: [Draw], rule: Rule) {
   forecast = Forecast(plan_of(blocks, draws), rule)
   weeks = all_weeks(blocks, draws, rule.name)
+  longest_trip = draws.map(draw => draw.length).max() else 1
   expect forecast.uncovered().exact_text() == average(weeks, week => week.uncovered.size)
   expect forecast.uncovered_days().exact_text()
     == average(weeks, week => week.uncovered.sum(trip => trip.length))
@@ -31,10 +32,13 @@ fn expect_as_in_model(blocks: [Block], draws: [Draw], rule: Rule) {
     expect day.morning.people_free().exact_text()
       == average(weeks, week => week.free_on(today).size)
     for days in 1..=9 {
-      expect day.morning.people_with(days).exact_text()
-        == average(weeks, week => week.free_on(today).count(left => left == days))
+      expect day.morning.people_with_at_least(days).exact_text()
+        == average(weeks, week => week.free_on(today).count(left => left >= days))
       expect day.morning.can_cover(days).exact_text()
         == average(weeks, week => Int(week.free_on(today).any(left => left >= days)))
+      if blocks.any(block => block.days > 7) and days > longest_trip { break }
+      expect day.morning.people_with(days).exact_text()
+        == average(weeks, week => week.free_on(today).count(left => left == days))
     }
 
     expect day.outcomes.size == draws.count(draw => draw.day == today)
@@ -91,6 +95,15 @@ test "so it does where every day may or may not run short, and the rules all dif
   expect forecasts[0].days.all(each => each.all_covered.exact_text().contains("/"))
 }
 
+test "so it does where blocks end just before, at and after the last day that a trip can reach" {
+  blocks = [6, 7, 8, 9].map(days => Block { start: 2, days, people: 1 })
+  draws = [(4, 3), (5, 2), (5, 3), (6, 1), (6, 3)].map(((day, length)) => {
+    Draw { day, length, shares: [3, 2, 1] }
+  })
+
+  expect_as_in_model(blocks, draws, each(Rule.all))
+}
+
 test "odds for later days change nothing on earlier ones" (
   blocks: Blocks,
   draws: Draws,
@@ -101,5 +114,19 @@ test "odds for later days change nothing on earlier ones" (
   changed = draws.filter(draw => draw.day <= today) + other_draws.filter(draw => draw.day > today)
   first = Forecast(plan_of(blocks, usable(draws)), rule)
   second = Forecast(plan_of(blocks, usable(changed)), rule)
-  expect first.days[..today + 1] == second.days[..today + 1]
+  if first.merged_from == second.merged_from {
+    expect first.days[..today + 1] == second.days[..today + 1]
+    return
+  }
+
+  // A longer trip on a later day only changes who is counted together.
+  merged_from = min(first.merged_from else max_length, second.merged_from else max_length)
+  for day in 0..=today {
+    (ours, theirs) = (first.days[day], second.days[day])
+    expect ours == DayForecast { ..theirs, morning: ours.morning }
+    for days in 1..=merged_from {
+      expect ours.morning.people_with_at_least(days) == theirs.morning.people_with_at_least(days)
+      expect ours.morning.can_cover(days) == theirs.morning.can_cover(days)
+    }
+  }
 }

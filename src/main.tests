@@ -260,6 +260,19 @@ test "a whole report for long blocks that start late in the week" with scenarios
   expect_report("--rule roomiest --extra 3", plan, late_start_report)
 }
 
+const twenty_people_report: [u8] = embed "../test/reports/twenty-people.txt"
+
+test "a whole report for twenty people with blocks of 10 to 29 days" with scenarios {
+  var plan = """
+    trips Mon-Sun 1-day 55% 33% 10% 2%
+    trips Mon-Sun 2-day 55% 33% 10% 2%
+    trips Mon-Sun 3-day 55% 33% 10% 2%
+    trips Mon-Sun 4-day 61% 30% 8% 1%
+    """
+  for days in 10..=29 { plan.add("\nblock Mon {days}-day") }
+  expect_report("", plan, twenty_people_report)
+}
+
 test "each start is tried for the extra block" with scenarios {
   // A block from Tuesday ends too soon for Wednesday's trip, and one from Thursday starts too late.
   plan = "trips Mon 1-day 3/4 1/4\ntrips Wed 2-day 1/2 1/2\ntrips Thu 1-day 4/5 1/5"

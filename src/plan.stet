@@ -42,3 +42,12 @@ pub fn Plan.longest(self) -> Length { max(@longest_block(), @longest_trip()) }
 pub fn Plan.merged_from(self) -> Length? {
   if @longest_block() > days_in_week { Length.of(@longest_trip() + 1) } else { none }
 }
+
+// Returns the plan with each block cut off where it would leave `merged_from` days on Sunday. Those
+// who have that many can take any trip all week, and never fit one exactly, so they're
+// interchangeable. One day fewer would make them an exact fit, which `matching` prefers.
+pub fn Plan.shortened(self) -> Plan {
+  from = @merged_from() else return self
+  end = days_in_week - 1 + from
+  Plan { ..self, blocks: @blocks.map(block => Group { ..block, window: block.window.until(end) }) }
+}

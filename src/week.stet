@@ -33,6 +33,13 @@ pub fn Window.from_day(self, day: Int) -> Window? {
   if first < @end { Window { first, end: @end } } else { none }
 }
 
+// Returns the part of the window that's before `end`.
+pub fn Window.until(self, end: Int) -> Window {
+  require end >= days_in_week
+
+  Window { ..self, end: min(@end, end) }
+}
+
 pub const day_names: [Str; days_in_week] = ["Mon", "Tue", "Wed", "Thu", "Fri", "Sat", "Sun"]
 
 const full_day_names: [Str; days_in_week] = [

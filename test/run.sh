@@ -17,6 +17,14 @@ done >> busy
 expect_line 'Week 25.7600 25.6119 0.1481 '  # 28 draws of 0.92 trips each.
 expect_line 'Start it on Wed: expected uncovered trips fall from 0.1481 to 0.0665.$'
 
+# 20 people whose long blocks all end on different days.
+for days in $(seq 10 29); do echo "block Mon $days-day"; done > long
+for length in 1 2 3; do echo "trips Mon-Sun $length-day 55% 33% 10% 2%"; done >> long
+echo "trips Mon-Sun 4-day 61% 30% 8% 1%" >> long
+
+timeout 5 "$PROGRAM" long > out
+expect_line 'Sun 0.5822 16.1778 16.7600$'
+
 most=4294967295
 printf '%s\n' "block Sun $most-day x$most" "block Sun $most-day x$most" \
   "trips Sat-Sun $most-day 0 1" | "$PROGRAM" - --exact > out
