@@ -41,11 +41,24 @@ everybody who has more days than the plan's longest trip.
 | matching | the longest trip | exactly enough days, or else the most |
 | shortest | the shortest trip | the fewest days left that are enough |
 
-Time and memory grow steeply with the base, and most of all with long blocks that end on different
-days. The example's 9 people take under a tenth of a second. With blocks of up to five days, 33 people
-with up to 12 openings a day take about 2 seconds, and 44 with up to 16 take about 15 seconds and
-550 MB. But just 8 people with blocks of 10, 11 and so on to 17 days take about 20 seconds for those
-12 openings, and each one more takes about five times as long. Nothing stops a run that's too big.
+## How big a base can be
+The program keeps every *state* that the crew could be in: how many people are back on each day, for
+each day on which a block ends. **A plan is refused as too big, with exit code 2, if that takes more
+than 3,000,000 states at once,** under any of the four rules or with any start of the extra block. Cut
+down the people, the different blocks, the lengths of trip or the chances on a trips line.
+
+| Base, with trips of 1 to 4 days | Most openings a day | Time | Memory |
+|-|-:|-:|-:|
+| the example's 9 people | 6 | under 0.1 s | 1 MB |
+| 20 people with blocks of 10, 11 and so on to 29 days | 12 | 0.1 s | 7 MB |
+| 33 people with blocks of up to five days | 12 | 2 s | 85 MB |
+| 44 such people | 16 | 15 s | 550 MB |
+| 44 such people | 36 | 50 s | 1 GB |
+| 132 such people | 36 | refused after 6 s | 2.2 GB |
+
+Long blocks are cheap only where they outlast every trip that could leave on Sunday, so one very long
+trip can make a small base too big. The limit counts states and not bytes, so a plan with very many
+different blocks, or very long fractions, can take more memory than this.
 
 ## What's proved
 These hold for every plan that has been read, of any size.

@@ -39,30 +39,43 @@ pub fn Choice.is_best(self, at: Size) -> Bool {
 
 pub fn compare_rules(plan: Plan) -> Choice {
   // Each rule's forecast is at that rule's position.
-  claim result.forecasts.size == Rule.all.size
-  claim every rule: Rule { identical(result.forecasts[Int(rule)], Forecast(plan, rule)) }
-
-  claim every rule: Rule {
-    result.winner().uncovered().is_at_most(Forecast(plan, rule).uncovered())
+  claim if succeeds { result.forecasts.size == Rule.all.size }
+  claim if succeeds {
+    every rule: Rule { identical(result.forecasts[Int(rule)], Forecast(plan, rule)) }
   }
 
-  claim identical(result.winner(), Forecast(plan, result.winner().rule))
+  claim if succeeds {
+    every rule: Rule {
+      result.winner().uncovered().is_at_most(Forecast(plan, rule).uncovered())
+    }
+  }
+
+  claim if succeeds {
+    identical(result.winner(), Forecast(plan, result.winner().rule))
+  }
 
   Choice(Rule.all.map(rule => Forecast(plan, rule)))
 }
 
 // Tries one extra block on each day. The forecasts are in the order of their starts, from Monday.
 pub fn compare_starts(plan: Plan, rule: Rule, length: Length) -> Choice {
-  claim result.forecasts.size == days_in_week
-  claim every start: Day {
-    identical(result.forecasts[start], Forecast(plan.with_block(start, length), rule))
+  claim if succeeds { result.forecasts.size == days_in_week }
+  claim if succeeds {
+    every start: Day {
+      identical(result.forecasts[start], Forecast(plan.with_block(start, length), rule))
+    }
   }
 
-  claim identical(result.winner(), Forecast(plan.with_block(result.best, length), rule))
-  claim every start: Day {
-    result.winner()
-      .uncovered()
-      .is_at_most(Forecast(plan.with_block(start, length), rule).uncovered())
+  claim if succeeds {
+    identical(result.winner(), Forecast(plan.with_block(result.best, length), rule))
+  }
+
+  claim if succeeds {
+    every start: Day {
+      result.winner()
+        .uncovered()
+        .is_at_most(Forecast(plan.with_block(start, length), rule).uncovered())
+    }
   }
 
   var forecasts = List<Forecast>()

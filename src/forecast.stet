@@ -10,7 +10,7 @@ import ./plan { Demand, Plan }
 import ./ratio { Ratio, sum_goes_on, sums_join }
 import ./roster { people_of }
 import ./rules { Rule }
-import ./spread { Spread }
+import ./spread { Spread, StateLimit, max_states }
 import ./tally { Tally }
 import ./week { Day, Length, days_in_week }
 
@@ -80,23 +80,28 @@ spec fn DayForecast.is_exact(self, past: History, today: Day, draws: [history.Dr
     and @all_covered_so_far.value() == past.then(draws).expected(today, :clear_week)
 }
 
-pub fn Forecast.new(plan: Plan, rule: Rule) -> Forecast {
-  claim result.rule == rule and result.merged_from == plan.merged_from()
+// Fails if the crew could be in more than `limit` states at any point in the week.
+pub fn Forecast.new(plan: Plan, rule: Rule, limit: StateLimit = max_states) -> Forecast {
+  claim if succeeds {
+    result.rule == rule and result.merged_from == plan.merged_from()
+  }
 
   // Every number is what you'd get by playing out every possible week, person by person.
-  claim every today: Day {
-    result.days[today].is_exact(
-      history_before(today, plan, rule),
-      today,
-      draws_on(today, plan, rule),
-    )
+  claim if succeeds {
+    every today: Day {
+      result.days[today].is_exact(
+        history_before(today, plan, rule),
+        today,
+        draws_on(today, plan, rule),
+      )
+    }
   }
 
   shortened = plan.shortened()
   crew = Crew(shortened.blocks)
   proof roster.groups_count_their_people(shortened.blocks)
   proof roster.groups_count_their_people(crew.groups)
-  var spread = Spread.certain(crew), days = List<DayForecast>()
+  var spread = Spread.certain(crew, limit), days = List<DayForecast>()
   for today, demands in plan.days {
     invariant days.size == today
     invariant spread.follows(history_before(today, plan, rule), today - 1)
@@ -113,6 +118,7 @@ pub fn Forecast.new(plan: Plan, rule: Rule) -> Forecast {
 // Two plans that differ only in the odds after `today` have the same forecast up to then.
 pub proof fn later_days_are_unseen(a: Plan, b: Plan, rule: Rule, today: Day) {
   require a.blocks == b.blocks
+  require Forecast(a, rule) succeeds, Forecast(b, rule) succeeds
   require every day in 0..=today { a.days[day] == b.days[day] }
 
   claim identical(Forecast(a, rule).days[today], Forecast(b, rule).days[today])
@@ -135,7 +141,7 @@ pub proof fn later_days_are_unseen(a: Plan, b: Plan, rule: Rule, today: Day) {
 // Fills the demands in the order that they're given.
 fn play_day(edit spread: Spread, rule: Rule, today: Day, demands: [Demand]) -> DayForecast {
   claim every past: History {
-    if past.rule == rule and (old spread).follows(past, today - 1) {
+    if succeeds and past.rule == rule and (old spread).follows(past, today - 1) {
       result.is_exact(past, today, draws_of(today, demands))
         and spread.follows(past.then(draws_of(today, demands)), today)
     }

@@ -130,3 +130,20 @@ test "odds for later days change nothing on earlier ones" (
     }
   }
 }
+
+type SmallLimit = Int where 1 <= it <= 40
+
+test "under any limit, a forecast is whole or refused" (
+  week: BusyWeek,
+  rule: Rule,
+  limit: SmallLimit,
+) {
+  (blocks, draws) = busy_base(week)
+  plan = plan_of(blocks, draws)
+  limited = Forecast(plan, rule, limit) catch _ {
+    expect limit < all_weeks(blocks, draws, rule.name).size
+    return
+  }
+
+  expect limited == Forecast(plan, rule)
+}

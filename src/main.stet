@@ -7,6 +7,7 @@ import ./parse { parse_plan }
 import ./plan { Plan }
 import ./report { Style }
 import ./rules { Rule }
+import ./spread { TooBig, max_states }
 import ./week { Length }
 
 // Computes the exact odds that standby crew can cover a week's trips. A plan has lines such as
@@ -23,7 +24,9 @@ Options is cli.Cli { plan as "PLAN", rule as "--rule", extra as "--extra DAYS" }
 
 // The report is on the rule that was named, or else on the best.
 spec fn is_reported(forecast: Forecast, plan: Plan, rule: Rule?) -> Bool {
-  identical(forecast, Forecast(plan, rule else compare_rules(plan).winner().rule))
+  compare_rules(plan) returns by_rule
+    and Forecast(plan, rule else by_rule.winner().rule) returns reported
+    and identical(forecast, reported)
 }
 
 fn full_report(plan: Plan, rule: Rule?, extra: Length, style: Style) -> Text {
@@ -54,6 +57,11 @@ fn full_report(plan: Plan, rule: Rule?, extra: Length, style: Style) -> Text {
   sections.join("\n")
 }
 
+fn too_big_message() -> Text {
+  "the base is too big: its crew could be in more than {max_states.with_commas()} states at once. "
+    + "Cut down the people, the different blocks, the lengths of trip or the chances on a line."
+}
+
 fn refuse(message: Str) -> u8 { io.report(2, "standby: {system.unquoted_line(message)}") }
 
 fn main() -> u8 {
@@ -62,7 +70,15 @@ fn main() -> u8 {
   text = bytes.utf8() else return refuse("the plan isn't UTF-8 text")
   plan = parse_plan(text) catch e { return refuse(e.message) }
   style = if options.exact { Style.exact } else { :rounded }
-  output = full_report(plan, options.rule, options.extra else plan.longest(), style)
+  output = full_report(
+    plan,
+    options.rule,
+    options.extra else plan.longest(),
+    style,
+  ) catch TooBig {} {
+    return refuse(too_big_message())
+  }
+
   io.with_stdout(add => add(output)) catch e {
     return io.report(1, "standby: the report is incomplete: {e}")
   }

@@ -42,8 +42,16 @@ fn Weight.add_step(edit self, before: Weight, chance: Nat, is_clear: Bool) {
 
 spec fn mass(weights: [Weight]) -> Int { weights.sum(weight => weight.all.value()) }
 
+// A state takes 400 to 800 bytes, so this allows a run of 1 GB, and stops one short of 4 GB.
+pub const max_states = 3_000_000
+
+pub type StateLimit = Int where 1 <= it <= max_states
+
+// The crew could be in more states than the limit allows.
+pub data TooBig {}
+
 // A state's chance is its weight divided by `total`.
-pub type Spread { states: Map<Crew, Weight>, total: Nat }
+pub type Spread { states: Map<Crew, Weight>, total: Nat, limit: StateLimit }
   // The chances add up to 1, so no way that the week could go is dropped or counted twice.
   claim mass(@states.values()) == @total.value() and @total.value() > 0
 
@@ -78,7 +86,7 @@ pub spec fn Spread.follows(self, past: History, today: Int) -> Bool {
 }
 
 // The crew on the eve of the week.
-pub fn Spread.certain(crew: Crew) -> Spread {
+pub fn Spread.certain(crew: Crew, limit: StateLimit = max_states) -> Spread {
   claim every past: History {
     if past.draws.is_empty() and are_alike(people_of(crew.groups), past.people, -1) {
       result.follows(past, -1)
@@ -95,7 +103,7 @@ pub fn Spread.certain(crew: Crew) -> Spread {
 
   var states = Map<Crew, Weight>()
   states[crew] = Weight { all: whole(1), clear_today: whole(1), clear_week: whole(1) }
-  Spread { states, total: whole(1) }
+  Spread { states, total: whole(1), limit }
 }
 
 // Moves on to the morning of `today`.
@@ -171,14 +179,21 @@ spec fn coverable(states: [MapEntry<Crew, Weight>], today: Day, length: Length, 
 
 // Opens today's trips of one length, in every number that the odds allow, and fills them by `rule`.
 pub fn Spread.open(edit self, rule: Rule, today: Day, length: Length, odds: Odds) -> Tally {
-  claim result.openings.value() * odds.total.value()
-    == expected(odds.weights) * result.scale.value()
-  claim result.scale.value() == (old @total).value() * odds.total.value()
-  claim result.covered.value() == coverable((old @states).entry_list(), today, length, odds)
+  claim if succeeds {
+    result.openings.value() * odds.total.value() == expected(odds.weights) * result.scale.value()
+  }
+
+  claim if succeeds {
+    result.scale.value() == (old @total).value() * odds.total.value()
+  }
+
+  claim if succeeds {
+    result.covered.value() == coverable((old @states).entry_list(), today, length, odds)
+  }
 
   // The crews that it leaves, and the trips that it counts as covered, are those of the rosters.
   claim every past: History {
-    if past.rule == rule and (old self).follows(past, today) {
+    if succeeds and past.rule == rule and (old self).follows(past, today) {
       @follows(past.then([draw_of(today, length, odds)]), today)
         and result.covered.value() == past.expected(today, :covered(length, odds)).top
         and result.scale.value() == total_weight(past.draws) * odds.total.value()
@@ -202,6 +217,9 @@ pub fn Spread.open(edit self, rule: Rule, today: Day, length: Length, odds: Odds
 
     weight = @states.value_at(at)
     room = branch(edit next, @states.key_at(at), weight, rule, today, length, odds)
+
+    // One draw can multiply the states many times over, so this can't wait until the loop ends.
+    if next.size > @limit { fail TooBig {} }
     spec before = by_room
     by_room[room] = by_room[room].add(weight.all)
     proof one_weight_changes(before, room, by_room[room], odds.weights)

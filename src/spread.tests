@@ -32,3 +32,20 @@ test "histories that leave the same crew become one state" {
   spread.start_day(1)
   expect spread.states.size == 1
 }
+
+test "a spread holds as many states as its limit, and no more" {
+  crew = Crew([Group { window: Window(0, 4), people: 2 }])
+  var roomy = Spread.certain(crew, 4), tight = Spread.certain(crew, 3)
+  _ = roomy.toss(0, 2)
+  _ = roomy.toss(0, 1)
+  expect roomy.states.size == 4
+
+  _ = tight.toss(0, 2)
+  expect tight.toss(0, 1) fails TooBig {}
+}
+
+test "only different states that can happen count toward the limit" {
+  var spread = Spread.certain(Crew([Group { window: Window(0, 4), people: 2 }]), 1)
+  odds = Odds([Fraction(0), Fraction(0), Fraction(1, 2), Fraction(1, 2)])
+  expect spread.open(:tightest, 0, 1, odds).expected_uncovered().exact_text() == "1/2"
+}
