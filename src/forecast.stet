@@ -1,9 +1,9 @@
 // Plays out a week under one rule, in every way that it could go.
 part proofs/forecast
 
-import ./crew { Crew }
+import ./crew { Crew, able }
 import ./fraction { Fraction }
-import ./history { History, draw_of }
+import ./history { History, Question, Subject, draw_of }
 import ./morning { Headcount, Morning }
 import ./odds { expected }
 import ./plan { Demand, Plan }
@@ -70,9 +70,17 @@ spec fn Outcome.is_exact(self, past: History, draw: history.Draw) -> Bool {
 }
 
 // Whether each of its numbers is the expected value, for a day of these draws after `past`.
-spec fn DayForecast.is_exact(self, past: History, today: Day, draws: [history.Draw]) -> Bool {
+spec fn DayForecast.is_exact(
+  self,
+  past: History,
+  today: Day,
+  draws: [history.Draw],
+  merged_from: Length?,
+) -> Bool {
   (every headcount: Headcount {
-    @morning.expected(headcount) == past.expected(today, :free(headcount))
+    if headcount.is_kept(merged_from) {
+      @morning.expected(headcount) == past.expected(today, :free(headcount))
+    }
   })
     and @outcomes.size == draws.size
     and (every at, draw in draws { @outcomes[at].is_exact(past.then(draws[..at]), draw) })
@@ -86,13 +94,15 @@ pub fn Forecast.new(plan: Plan, rule: Rule, limit: StateLimit = max_states) -> F
     result.rule == rule and result.merged_from == plan.merged_from()
   }
 
-  // Every number is what you'd get by playing out every possible week, person by person.
+  // Every number is what you'd get by playing out every possible week, person by person, with
+  // the blocks at their full lengths.
   claim if succeeds {
     every today: Day {
       result.days[today].is_exact(
         history_before(today, plan, rule),
         today,
         draws_on(today, plan, rule),
+        result.merged_from,
       )
     }
   }
@@ -102,47 +112,76 @@ pub fn Forecast.new(plan: Plan, rule: Rule, limit: StateLimit = max_states) -> F
   proof roster.groups_count_their_people(shortened.blocks)
   proof roster.groups_count_their_people(crew.groups)
   var spread = Spread.certain(crew, limit), days = List<DayForecast>()
-  for today, demands in plan.days {
+  for today, demands in shortened.days {
     invariant days.size == today
-    invariant spread.follows(history_before(today, plan, rule), today - 1)
+    invariant spread.follows(history_before(today, shortened, rule), today - 1)
     invariant every day in 0..today {
-      days[day].is_exact(history_before(day, plan, rule), day, draws_on(day, plan, rule))
+      days[day].is_exact(
+        history_before(day, shortened, rule),
+        day,
+        draws_on(day, shortened, rule),
+        none,
+      )
     }
 
     days.push(play_day(edit spread, rule, today, in_turn(demands, rule)))
   }
 
+  prove every today: Day {
+    days[today].is_exact(
+      history_before(today, plan, rule),
+      today,
+      draws_on(today, plan, rule),
+      plan.merged_from(),
+    )
+  } by {
+    if plan.merged_from() is some(from) {
+      shortening_keeps_exact(days[today], plan, shortened, rule, today, from)
+    }
+  }
+
   Forecast { rule, merged_from: plan.merged_from(), days }
 }
 
-// Two plans that differ only in the odds after `today` have the same forecast up to then.
+// Two plans that differ only in the odds after `today` have the same forecast up to then. A longer
+// trip on a later day can only change who is counted together in the morning.
 pub proof fn later_days_are_unseen(a: Plan, b: Plan, rule: Rule, today: Day) {
   require a.blocks == b.blocks
-  require Forecast(a, rule) succeeds, Forecast(b, rule) succeeds
   require every day in 0..=today { a.days[day] == b.days[day] }
+  require Forecast(a, rule) succeeds, Forecast(b, rule) succeeds
 
-  claim identical(Forecast(a, rule).days[today], Forecast(b, rule).days[today])
-
-  // The two runs keep in step, a day at a time.
-  prove every n in 0..=today + 1 {
-    if Forecast.new.given(a, rule).reaches(n) and Forecast.new.given(b, rule).reaches(n) {
-      identical(
-        Forecast.new.given(a, rule).after(n).spread,
-        Forecast.new.given(b, rule).after(n).spread,
-      )
-        and identical(
-          Forecast.new.given(a, rule).after(n).days,
-          Forecast.new.given(b, rule).after(n).days,
-        )
+  spec ours = Forecast(a, rule).days[today]
+  spec theirs = Forecast(b, rule).days[today]
+  claim ours.outcomes == theirs.outcomes
+  claim ours.all_covered == theirs.all_covered
+  claim ours.all_covered_so_far == theirs.all_covered_so_far
+  claim every headcount: Headcount {
+    if headcount.is_kept(a.merged_from()) and headcount.is_kept(b.merged_from()) {
+      ours.morning.expected(headcount) == theirs.morning.expected(headcount)
     }
   }
+
+  // Both are exact for the same history, which has none of the later days in it.
+  same_days_same_history(a, b, rule, today)
+  same_days_same_history(b, b, rule, today)
+  prove history_before(today, a, rule) == history_before(today, b, rule)
+  prove draws_on(today, a, rule) == draws_on(today, b, rule)
+  exact_days_agree(
+    ours,
+    theirs,
+    history_before(today, a, rule),
+    today,
+    draws_on(today, a, rule),
+    a.merged_from(),
+    b.merged_from(),
+  )
 }
 
 // Fills the demands in the order that they're given.
 fn play_day(edit spread: Spread, rule: Rule, today: Day, demands: [Demand]) -> DayForecast {
   claim every past: History {
     if succeeds and past.rule == rule and (old spread).follows(past, today - 1) {
-      result.is_exact(past, today, draws_of(today, demands))
+      result.is_exact(past, today, draws_of(today, demands), none)
         and spread.follows(past.then(draws_of(today, demands)), today)
     }
   }

@@ -5,7 +5,7 @@ part proofs/history
 import ./morning { Headcount }
 import ./odds { Odds, expected_up_to }
 import ./ratio { Ratio }
-import ./roster { Person, Trip, are_alike, are_legal, give, takers, times_flown }
+import ./roster { Person, Trip, are_alike, are_alike_until, are_legal, give, takers, times_flown }
 import ./rules { Rule }
 import ./week { Day, Length }
 
@@ -136,4 +136,19 @@ pub spec fn Question.is_from(self, today: Int) -> Bool {
 
 pub spec fn Question.after(self, draws: [Draw]) -> Question {
   Question { ..self, draws: draws + @draws }
+}
+
+// The subject is the same however many more days than this anybody has left.
+pub spec fn Subject.reach(self) -> Int {
+  match self {
+    :covered(length, _) => length
+    :clear_today | :clear_week => 1
+    :free(headcount) => headcount.reach()
+  }
+}
+
+// Whether a block that lasts until `end` has a day to spare after each of the question's trips, and
+// is as good as any longer one for its subject.
+pub spec fn Question.is_until(self, end: Int) -> Bool {
+  @day + @subject.reach() <= end and every draw in @draws { draw.trip.day + draw.trip.length < end }
 }

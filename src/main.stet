@@ -70,12 +70,8 @@ fn main() -> u8 {
   text = bytes.utf8() else return refuse("the plan isn't UTF-8 text")
   plan = parse_plan(text) catch e { return refuse(e.message) }
   style = if options.exact { Style.exact } else { :rounded }
-  output = full_report(
-    plan,
-    options.rule,
-    options.extra else plan.longest(),
-    style,
-  ) catch TooBig {} {
+  extra = options.extra else plan.longest()
+  output = full_report(plan, options.rule, extra, style) catch TooBig {} {
     return refuse(too_big_message())
   }
 

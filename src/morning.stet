@@ -32,6 +32,20 @@ pub spec fn Headcount.of(self, people: [Person], day: Day) -> Int {
   }
 }
 
+// The answer is the same however many more days than this anybody has left.
+pub spec fn Headcount.reach(self) -> Int {
+  match self {
+    :in_all => 1
+    :with_left(days) => days + 1
+    :with_at_least(days) | :any_for(days) => days
+  }
+}
+
+// Whether it can be answered when people with at least `merged_from` days are counted together.
+pub spec fn Headcount.is_kept(self, merged_from: Length?) -> Bool {
+  if merged_from is some(from) { @reach() <= from } else { true }
+}
+
 spec fn sum_for(sums: Map<Int, Nat>, headcount: Headcount) -> Int {
   sums.entry_list()
     .sum(entry => if headcount.includes(entry.key) { entry.value.value() } else { 0 })

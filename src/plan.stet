@@ -1,7 +1,7 @@
 // What the scheduler supplies.
-import ./crew { Group }
+import ./crew { Group, able }
 import ./odds { Odds }
-import ./week { Day, Length, Window, days_in_week }
+import ./week { Day, Length, Window, days_in_week, max_length }
 
 // The trips of one length that may open on one day.
 pub data Demand { length: Length, odds: Odds }
@@ -17,7 +17,20 @@ pub fn Plan.with_block(self, start: Day, length: Length) -> Plan {
   Plan { ..self, blocks: @blocks + [Group { window: Window(start, length), people: 1 }] }
 }
 
+spec fn Plan.has_long_block(self) -> Bool {
+  any block in @blocks { block.window.end - block.window.first > 7 }
+}
+
+// Whether no trips line names a length above this.
+pub spec fn Plan.has_trips_up_to(self, length: Int) -> Bool {
+  every demands in @days {
+    every demand in demands { demand.length <= length }
+  }
+}
+
 fn Plan.longest_block(self) -> Length {
+  claim (result > days_in_week) == @has_long_block()
+
   var longest: Length = 1
   for block in @blocks {
     longest = max(longest, block.window.end - block.window.first)
@@ -27,6 +40,8 @@ fn Plan.longest_block(self) -> Length {
 }
 
 fn Plan.longest_trip(self) -> Length {
+  claim @has_trips_up_to(result) and (result == 1 or not @has_trips_up_to(result - 1))
+
   var longest: Length = 1
   for demands in @days {
     for demand in demands { longest = max(longest, demand.length) }
@@ -40,6 +55,14 @@ pub fn Plan.longest(self) -> Length { max(@longest_block(), @longest_trip()) }
 
 // People who have at least this many days left are counted together. It's none if nobody is.
 pub fn Plan.merged_from(self) -> Length? {
+  // Nobody can have more days than the longest trip if that's `max_length`.
+  claim (result is not none) == (@has_long_block() and @has_trips_up_to(max_length - 1))
+
+  // It's one more than the longest trip.
+  claim if result is some(from) {
+    @has_trips_up_to(from - 1) and (from == 2 or not @has_trips_up_to(from - 2))
+  }
+
   if @longest_block() > days_in_week { Length.of(@longest_trip() + 1) } else { none }
 }
 
@@ -47,6 +70,22 @@ pub fn Plan.merged_from(self) -> Length? {
 // who have that many can take any trip all week, and never fit one exactly, so they're
 // interchangeable. One day fewer would make them an exact fit, which `matching` prefers.
 pub fn Plan.shortened(self) -> Plan {
+  claim result.days == @days
+  claim if @merged_from() is some(from) {
+    every block in result.blocks { block.window.end < days_in_week + from }
+  }
+
+  // As many people can take a trip of up to `from` days, on any day of the week.
+  claim if @merged_from() is some(from) {
+    every day: Day, length: Length {
+      if day + length < days_in_week + from {
+        able(result.blocks, day, length) == able(@blocks, day, length)
+      }
+    }
+  } else {
+    result == self
+  }
+
   from = @merged_from() else return self
   end = days_in_week - 1 + from
   Plan { ..self, blocks: @blocks.map(block => Group { ..block, window: block.window.until(end) }) }

@@ -4,7 +4,7 @@ part proofs/roster
 
 import ./crew { Group, able }
 import ./rules { Rule }
-import ./week { Day, Length, Window, max_length }
+import ./week { Day, Length, Window, days_in_week, max_length }
 
 pub data Trip { day: Day, length: Length }
 
@@ -104,3 +104,13 @@ pub spec fn are_alike(a: [Person], b: [Person], today: Int) -> Bool {
     if day >= today { takers(a, day, length) == takers(b, day, length) }
   }
 }
+
+// The same, for trips that are over by the morning of `end`. Blocks may differ after that.
+pub spec fn are_alike_until(a: [Person], b: [Person], today: Int, end: Int) -> Bool {
+  every day: Day, length: Length {
+    if day >= today and day + length <= end { takers(a, day, length) == takers(b, day, length) }
+  }
+}
+
+// Every block and every trip is over before this day.
+pub const after_all_blocks = days_in_week + max_length

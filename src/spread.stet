@@ -54,6 +54,7 @@ pub data TooBig {}
 pub type Spread { states: Map<Crew, Weight>, total: Nat, limit: StateLimit }
   // The chances add up to 1, so no way that the week could go is dropped or counted twice.
   claim mass(@states.values()) == @total.value() and @total.value() > 0
+  claim @states.size <= @limit
 
 // The part of the weight in which nothing so far has made the question's answer 0.
 spec fn Weight.unspoiled(self, question: Question, today: Int) -> Int {
@@ -115,6 +116,7 @@ pub fn Spread.start_day(edit self, today: Day) {
   var next = Map<Crew, Weight>()
   for at in 0..@states.size {
     invariant mass(next.values()) == mass(@states.values()[..at])
+    invariant next.size <= at
     invariant every _, each in next { each.clear_today == each.all }
     invariant every rule: Rule, question: Question {
       if question.is_from(today) {
@@ -191,6 +193,10 @@ pub fn Spread.open(edit self, rule: Rule, today: Day, length: Length, odds: Odds
     result.covered.value() == coverable((old @states).entry_list(), today, length, odds)
   }
 
+  // Each state leads to one for each number of openings at most, and a draw that has room for all
+  // of those isn't refused.
+  claim if fails { (old @states).size * odds.weights.size > @limit }
+
   // The crews that it leaves, and the trips that it counts as covered, are those of the rosters.
   claim every past: History {
     if succeeds and past.rule == rule and (old self).follows(past, today) {
@@ -204,6 +210,7 @@ pub fn Spread.open(edit self, rule: Rule, today: Day, length: Length, odds: Odds
   var next = Map<Crew, Weight>(), by_room = List.filled(odds.weights.size, Nat.zero())
   proof no_weight_covers_nothing(by_room, odds.weights)
   for at in 0..@states.size {
+    invariant next.size <= @limit and next.size <= at * odds.weights.size
     invariant sum_of(by_room) == mass(@states.values()[..at])
     invariant mass(next.values()) == sum_of(by_room) * odds.total.value()
     invariant covered_by(by_room, odds.weights)
@@ -250,6 +257,7 @@ fn branch(
   odds: Odds,
 ) -> Size {
   claim result == min(able((old crew).groups, today, length), odds.weights.size - 1)
+  claim next.size <= (old next).size + odds.weights.size
   claim mass(next.values()) == mass((old next).values()) + weight.all.value() * odds.total.value()
   claim every later: Question {
     if later.is_from(today) {
@@ -270,6 +278,7 @@ fn branch(
   for opened, chance in odds.weights {
     invariant mass(next.values())
       == mass((old next).values()) + weight.all.value() * sum_of(odds.weights[..opened])
+    invariant next.size <= (old next).size + opened
     invariant covered == min(able((old crew).groups, today, length), max(opened - 1, 0))
     invariant covered + able(crew.groups, today, length) == able((old crew).groups, today, length)
     invariant are_alike(

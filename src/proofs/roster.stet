@@ -29,8 +29,8 @@ pub proof fn ending_from_takers(people: [Person], day: Day, length: Int) {
   claim if length > max_length { takers(people, day, length) == 0 }
 }
 
-pub proof fn alike_end_alike(a: [Person], b: [Person], day: Day, length: Length) {
-  require are_alike(a, b, day)
+pub proof fn alike_end_alike(a: [Person], b: [Person], day: Day, length: Length, end: Int) {
+  require are_alike_until(a, b, day, end), day + length < end
   claim ending(a, day, day + length) == ending(b, day, day + length)
 
   ending_from_takers(a, day, length)
@@ -74,26 +74,70 @@ pub proof fn giving_fills_one_diary(people: [Person], rule: Rule, trip: Trip) {
   claim takers(give(people, rule, trip), trip.day, trip.length) == max(room - 1, 0)
 }
 
+// If the rule takes somebody whose block ends before `end`, it does the same on both sides.
+proof fn alike_prefer_alike(
+  a: [Person],
+  b: [Person],
+  rule: Rule,
+  trip: Trip,
+  block: Window,
+  end: Int,
+) {
+  require are_alike_until(a, b, trip.day, end), is_preferred(a, rule, trip, block)
+  require block.end < end
+  claim is_preferred(b, rule, trip, block)
+
+  prove any person in a {
+    person.can_take(trip.day, 1) and person.block.end == block.end
+  }
+
+  alike_end_alike(a, b, trip.day, block.end - trip.day, end)
+  prove every other in b {
+    if other.can_take(trip.day, trip.length) {
+      not rule.prefers(other.block, block, trip.day + trip.length)
+    }
+  } by {
+    if other.block.end < end {
+      alike_end_alike(a, b, trip.day, other.block.end - trip.day, end)
+    } else {
+      prove takers(b, trip.day, end - trip.day) > 0
+      prove takers(a, trip.day, end - trip.day) > 0
+    }
+  }
+}
+
+pub proof fn giving_keeps_alike_until(a: [Person], b: [Person], rule: Rule, trip: Trip, end: Int) {
+  require are_alike_until(a, b, trip.day, end), trip.day + trip.length < end
+  claim are_alike_until(give(a, rule, trip), give(b, rule, trip), trip.day, end)
+
+  prove takers(a, trip.day, trip.length) == takers(b, trip.day, trip.length)
+
+  if pick(a, rule, trip) is some(in_a) and pick(b, rule, trip) is some(in_b) {
+    (ours, theirs) = (a[in_a].block, b[in_b].block)
+    prove is_preferred(a, rule, trip, ours)
+    prove is_preferred(b, rule, trip, theirs)
+    giving_takes_one_away(a, rule, trip, ours)
+    giving_takes_one_away(b, rule, trip, theirs)
+
+    // The two blocks end on the same day, or else both last until `end`.
+    if ours.end < end {
+      alike_prefer_alike(a, b, rule, trip, ours, end)
+      giving_takes_one_away(b, rule, trip, ours)
+    } else if theirs.end < end {
+      alike_prefer_alike(b, a, rule, trip, theirs, end)
+      giving_takes_one_away(a, rule, trip, theirs)
+    }
+  } else {
+    giving_needs_a_taker(a, rule, trip)
+    giving_needs_a_taker(b, rule, trip)
+  }
+}
+
 pub proof fn giving_keeps_alike(a: [Person], b: [Person], rule: Rule, trip: Trip) {
   require are_alike(a, b, trip.day)
   claim are_alike(give(a, rule, trip), give(b, rule, trip), trip.day)
 
-  if pick(a, rule, trip) is some(at) {
-    block = a[at].block
-    alike_end_alike(a, b, trip.day, block.end - trip.day)
-    prove every other in b {
-      if other.can_take(trip.day, trip.length) {
-        not rule.prefers(other.block, block, trip.day + trip.length)
-      }
-    } by {
-      alike_end_alike(a, b, trip.day, other.block.end - trip.day)
-    }
-
-    giving_takes_one_away(a, rule, trip, block)
-    giving_takes_one_away(b, rule, trip, block)
-  } else {
-    giving_needs_a_taker(b, rule, trip)
-  }
+  giving_keeps_alike_until(a, b, rule, trip, after_all_blocks)
 }
 
 proof fn people_come_from_groups(groups: [Group]) {
