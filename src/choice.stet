@@ -80,11 +80,6 @@ pub fn compare_starts(plan: Plan, rule: Rule, length: Length) -> Choice {
 
   var forecasts = List<Forecast>()
   for start in 0..days_in_week {
-    invariant forecasts.size == start
-    invariant every day in 0..start {
-      identical(forecasts[day], Forecast(plan.with_block(day, length), rule))
-    }
-
     forecasts.push(Forecast(plan.with_block(start, length), rule))
   }
 

@@ -113,7 +113,6 @@ pub fn Forecast.new(plan: Plan, rule: Rule, limit: StateLimit = max_states) -> F
   proof roster.groups_count_their_people(crew.groups)
   var spread = Spread.certain(crew, limit), days = List<DayForecast>()
   for today, demands in shortened.days {
-    invariant days.size == today
     invariant spread.follows(history_before(today, shortened, rule), today - 1)
     invariant every day in 0..today {
       days[day].is_exact(
@@ -164,8 +163,6 @@ pub proof fn later_days_are_unseen(a: Plan, b: Plan, rule: Rule, today: Day) {
   // Both are exact for the same history, which has none of the later days in it.
   same_days_same_history(a, b, rule, today)
   same_days_same_history(b, b, rule, today)
-  prove history_before(today, a, rule) == history_before(today, b, rule)
-  prove draws_on(today, a, rule) == draws_on(today, b, rule)
   exact_days_agree(
     ours,
     theirs,

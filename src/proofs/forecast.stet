@@ -81,9 +81,6 @@ spec fn are_short(draws: [history.Draw], today: Day, from: Int) -> Bool {
 proof fn draws_are_short(plan: Plan, rule: Rule, today: Day, from: Length) {
   require plan.has_trips_up_to(from - 1)
   claim are_short(draws_on(today, plan, rule), today, from)
-
-  prove every demand in plan.days[today] { demand.length < from }
-  prove every demand in in_turn(plan.days[today], rule) { demand.length < from }
 }
 
 proof fn history_comes_first(plan: Plan, rule: Rule, today: Day, from: Length, later: Question) {
@@ -99,7 +96,6 @@ proof fn history_comes_first(plan: Plan, rule: Rule, today: Day, from: Length, l
     draws_are_short(plan, rule, today - 1, from)
     history.one_day_comes_first(draws, today - 1, later)
     history_comes_first(plan, rule, today - 1, from, later.after(draws))
-    prove whole == later.after(draws).after(history_before(today - 1, plan, rule).draws)
   }
 }
 
@@ -137,8 +133,6 @@ proof fn shortening_keeps_answer(
   same_days_same_history(plan, plan, rule, today)
   roster.groups_count_their_people(plan.blocks)
   roster.groups_count_their_people(shortened.blocks)
-  prove now.after(draws).after(past.draws)
-    == Question { draws: past.draws + draws, day: today, subject }
   history.alike_until_weigh_the_same(
     people_of(shortened.blocks),
     people_of(plan.blocks),

@@ -87,10 +87,6 @@ proof fn alike_prefer_alike(
   require block.end < end
   claim is_preferred(b, rule, trip, block)
 
-  prove any person in a {
-    person.can_take(trip.day, 1) and person.block.end == block.end
-  }
-
   alike_end_alike(a, b, trip.day, block.end - trip.day, end)
   prove every other in b {
     if other.can_take(trip.day, trip.length) {
@@ -100,6 +96,7 @@ proof fn alike_prefer_alike(
     if other.block.end < end {
       alike_end_alike(a, b, trip.day, other.block.end - trip.day, end)
     } else {
+      // Somebody in `b` lasts until `end`, so somebody in `a` does, and the rule passed them over.
       prove takers(b, trip.day, end - trip.day) > 0
       prove takers(a, trip.day, end - trip.day) > 0
     }
@@ -129,7 +126,6 @@ pub proof fn giving_keeps_alike_until(a: [Person], b: [Person], rule: Rule, trip
     }
   } else {
     giving_needs_a_taker(a, rule, trip)
-    giving_needs_a_taker(b, rule, trip)
   }
 }
 
