@@ -61,7 +61,7 @@ trip can make a small base too big. The limit counts states and not bytes, so a 
 different blocks, or very long fractions, can take more memory than this.
 
 ## What's proved
-These hold for every plan that has been read, of any size.
+These hold for every plan that has been read, and isn't refused as too big.
 
 - A forecast's numbers are exactly those that you'd get by playing out every possible week, person
   by person, with a diary for each. That covers each day's expected covered and uncovered trips of
@@ -70,13 +70,18 @@ These hold for every plan that has been read, of any size.
   - Nobody has two trips that overlap, or a trip that isn't inside their block.
   - A trip is left uncovered only if nobody who is free has enough days for it.
   - Trips are filled in the order, and go to the people, that the table of rules says.
+- Counting people together changes none of those numbers: the weeks are played out with every block
+  at its full length. All that's given up is how many days somebody has beyond the longest trip, and
+  that only if a block has more than 7 days.
 - A line's odds are exactly the chances that were read from it. They're refused for their total if
   it isn't 1, and only then. Each day's expected openings of a length are the ones that its odds give.
 - Expected covered and uncovered trips add up exactly to expected openings, for each length, each
   day and the week. A day's openings and uncovered trips are the sums of its lengths', and the week's
   are the sums of its days'. Uncovered trip days count each uncovered trip by its length.
-- The chances of all the states that the crew could be in always add up to 1.
-- Under a given rule, the forecast for a day is the same whatever the odds for later days are.
+- The chances of all the states that the crew could be in always add up to 1, and no more
+  states are kept from one length of trip to the next than the limit allows.
+- Under a given rule, the numbers for a day are the same whatever the odds for later days are. A
+  longer trip on a later day can only change who is counted together.
 - No other rule of the four, and no other start under the reported rule, leaves fewer uncovered
   trips in the week than the one that's picked. A tie goes to the first.
 - The first table is given all four rules' forecasts. The others are given the forecast of the rule
@@ -85,8 +90,8 @@ These hold for every plan that has been read, of any size.
   difference of two rounded numbers, so that its row adds up, and may be one off in the last place.
 
 The proofs start at the blocks and chances that were read, and stop at the numbers that are handed
-to the report. They don't say that a run finishes, or fits in memory. src/roster.stet and
-src/history.stet define what playing out a week means, so read them as part of the claims.
+to the report. They don't say that a run finishes, fits in memory or is answered. src/roster.stet
+and src/history.stet define what playing out a week means, so read them as part of the claims.
 
 ## What's only tested
 Reading the plan and the options, which number goes in which cell, the shares covered, the extra
@@ -97,6 +102,10 @@ ones that are busy on all seven days.
 Generated tests also check that a plan means the same with any day names, ranges, notation for
 chances and line ends, that every cell of the usual report is the exact one rounded, that the advice
 shows a true fall, and that the total in a refused line's message is exact.
+
+That a plan is refused only past the limit is tested with small limits. test/too_big.sh checks the
+refusal at the real one, and slow/one_gigabyte.sh that a base of 1 GB is answered. Memory was measured
+by hand.
 
 The other messages for mistakes, the rules' summaries and the spacing of the tables are tested by
 examples. That a denominator divides exactly when it's reduced is checked on every call.
