@@ -56,7 +56,7 @@ down the people, the different blocks, the lengths of trip or the chances on a t
 | 44 such people | 36 | 50 s | 1 GB |
 | 132 such people | 36 | refused after 6 s | 2.2 GB |
 
-Long blocks are cheap only where they outlast every trip that could leave on Sunday, so one very long
+Long blocks are cheap only if they still have more days than the longest trip on Sunday, so one long
 trip can make a small base too big. The limit counts states and not bytes, so a plan with very many
 different blocks, or very long fractions, can take more memory than this.
 

@@ -42,7 +42,7 @@ fn Weight.add_step(edit self, before: Weight, chance: Nat, is_clear: Bool) {
 
 spec fn mass(weights: [Weight]) -> Int { weights.sum(weight => weight.all.value()) }
 
-// A state takes 400 to 800 bytes, so this allows a run of 1 GB, and stops one short of 4 GB.
+// An ordinary base takes 400 to 800 bytes a state, so one of 1 GB fits, and none reaches 4 GB.
 pub const max_states = 3_000_000
 
 pub type StateLimit = Int where 1 <= it <= max_states
