@@ -1,6 +1,6 @@
 // Exact fractions that aren't negative, and how they're printed.
 import big { Nat }
-import ./ratio { Ratio }
+import ./ratio { Ratio, sum_goes_on }
 
 // It isn't kept in lowest terms, so use `compare` in place of `==`.
 pub data Fraction { top: Nat, bottom: Nat } where not bottom.is_zero()
@@ -43,6 +43,26 @@ pub fn Fraction.add(self, other: Fraction) -> Fraction {
 
   (ours, theirs) = common_factors(@bottom, other.bottom)
   Fraction { top: @top.mul(ours).add(other.top.mul(theirs)), bottom: @bottom.mul(ours) }
+}
+
+pub fn Fraction.sum(fractions: [Fraction]) -> Fraction {
+  claim result.value().equals(Ratio.sum(fractions.map(fraction => fraction.value())))
+
+  var sum = Fraction(0)
+  for done, fraction in fractions {
+    invariant sum.value().equals(Ratio.sum(fractions[..done].map(each => each.value())))
+
+    spec before = sum
+    sum = sum.add(fraction)
+    proof sum_goes_on(
+      fractions[..done].map(each => each.value()),
+      fraction.value(),
+      before.value(),
+      sum.value(),
+    )
+  }
+
+  sum
 }
 
 pub fn Fraction.times(self, n: Int) -> Fraction { Fraction { ..self, top: @top.mul(whole(n)) } }

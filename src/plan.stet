@@ -6,8 +6,18 @@ import ./week { Day, Length, Window, days_in_week, max_length }
 // The trips of one length that may open on one day.
 pub data Demand { length: Length, odds: Odds }
 
-// `days` has each day's demands, from Monday.
-pub data Plan { blocks: List<Group>, days: List<List<Demand>> } where days.size == days_in_week
+// Each day's demands, from Monday.
+pub type Days = List<List<Demand>> where it.size == days_in_week
+
+pub fn no_trips() -> Days { List.filled(days_in_week, List<Demand>()) }
+
+pub fn lengths_in(days: Days) -> List<Length> {
+  days.flat_map(demands => demands.map(demand => demand.length))
+}
+
+// The week in one scenario. `scenario_lengths` has the lengths that lines with `in` name, for any
+// scenario, so that all scenarios have the same columns and the same longest trip.
+pub data Plan { blocks: List<Group>, days: Days, scenario_lengths: List<Length> = [] }
 
 // Returns the plan with one more person on standby.
 pub fn Plan.with_block(self, start: Day, length: Length) -> Plan {
@@ -23,7 +33,7 @@ spec fn Plan.has_long_block(self) -> Bool {
 
 // Whether no trips line names a length above this.
 pub spec fn Plan.has_trips_up_to(self, length: Int) -> Bool {
-  every demands in @days {
+  (every named in @scenario_lengths { named <= length }) and every demands in @days {
     every demand in demands { demand.length <= length }
   }
 }
@@ -43,11 +53,17 @@ fn Plan.longest_trip(self) -> Length {
   claim @has_trips_up_to(result) and (result == 1 or not @has_trips_up_to(result - 1))
 
   var longest: Length = 1
+  for length in @scenario_lengths { longest = max(longest, length) }
   for demands in @days {
     for demand in demands { longest = max(longest, demand.length) }
   }
 
   longest
+}
+
+// Returns each length that a trips line names, from the shortest.
+pub fn Plan.trip_lengths(self) -> List<Length> {
+  Set.of(lengths_in(@days) + @scenario_lengths).keys().sorted()
 }
 
 // Returns the length of the longest block or trip, which is the default for an extra block.

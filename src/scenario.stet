@@ -1,0 +1,73 @@
+// The scenarios that a week may bring, and the plan that holds in each.
+import ./crew { Group }
+import ./fraction { Fraction }
+import ./odds { WrongTotal }
+import ./plan { Days, Demand, Plan, lengths_in, no_trips }
+import ./ratio { Ratio }
+import ./week { Day, Length, days_in_week }
+
+// `days` has only the odds that are given for it by `in`. A plan with no scenario lines has one
+// scenario, which has no name.
+pub data Scenario { name: Text?, chance: Fraction, days: Days }
+
+pub spec fn total_chance(scenarios: [Scenario]) -> Ratio {
+  Ratio.sum(scenarios.map(scenario => scenario.chance.value()))
+}
+
+// Exactly one of the scenarios happens. `usual` has the odds of the lines without `in`.
+pub type WholePlan { pub readonly usual: Plan, pub readonly scenarios: List<Scenario> }
+  claim total_chance(@scenarios).equals(Ratio(1, 1))
+
+pub fn WholePlan.new(blocks: [Group], days: Days, scenarios: [Scenario]) -> WholePlan {
+  // The scenarios are refused if their chances don't add up to 1, and only then.
+  claim succeeds == total_chance(scenarios).equals(Ratio(1, 1))
+  claim if succeeds {
+    result.usual.blocks == blocks and result.usual.days == days and result.scenarios == scenarios
+  }
+
+  sum = Fraction.sum(scenarios.map(scenario => scenario.chance))
+  if sum.compare(Fraction(1)) != 0 { fail WrongTotal { sum } }
+
+  scenario_lengths = Set.of(scenarios.flat_map(scenario => lengths_in(scenario.days))).keys()
+  WholePlan { usual: Plan { blocks, days, scenario_lengths }, scenarios }
+}
+
+// A week in which this plan is sure to hold.
+pub fn WholePlan.certain(take plan: Plan) -> WholePlan {
+  claim result.scenarios.size == 1 and result.plan_in(result.scenarios[0]) == old plan
+
+  only = Scenario { name: none, chance: Fraction(1), days: no_trips() }
+  WholePlan { usual: plan, scenarios: [only] }
+}
+
+// Returns the plan that holds if this scenario happens.
+pub fn WholePlan.plan_in(self, scenario: Scenario) -> Plan {
+  claim result.blocks == @usual.blocks
+
+  // It has the scenario's own odds, and the usual ones for each other day and length.
+  claim every day: Day, demand: Demand {
+    result.days[day].count_of(demand)
+      == if any own in scenario.days[day] { own.length == demand.length } {
+        scenario.days[day].count_of(demand)
+      } else {
+        @usual.days[day].count_of(demand)
+      }
+  }
+
+  days = List.filled_by(days_in_week, day => replaced(@usual.days[day], scenario.days[day]))
+  Plan { ..@usual, days }
+}
+
+fn replaced(usual: [Demand], own: [Demand]) -> List<Demand> {
+  usual.filter(demand => not own.any(other => other.length == demand.length)) + own
+}
+
+// Returns the plan with one more person on standby, in every scenario.
+pub fn WholePlan.with_block(self, start: Day, length: Length) -> WholePlan {
+  claim result.scenarios == @scenarios
+  claim every scenario in @scenarios {
+    result.plan_in(scenario) == @plan_in(scenario).with_block(start, length)
+  }
+
+  WholePlan { ..self, usual: @usual.with_block(start, length) }
+}
