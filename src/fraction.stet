@@ -65,6 +65,12 @@ pub fn Fraction.sum(fractions: [Fraction]) -> Fraction {
   sum
 }
 
+pub fn Fraction.mul(self, other: Fraction) -> Fraction {
+  claim result.value() == @value().times(other.value())
+
+  Fraction { top: @top.mul(other.top), bottom: @bottom.mul(other.bottom) }
+}
+
 pub fn Fraction.times(self, n: Int) -> Fraction { Fraction { ..self, top: @top.mul(whole(n)) } }
 
 pub spec fn Fraction.is_at_most(self, other: Fraction) -> Bool {

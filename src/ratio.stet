@@ -13,6 +13,10 @@ pub spec fn Ratio.plus(self, other: Ratio) -> Ratio {
   Ratio(@top * other.bottom + other.top * @bottom, @bottom * other.bottom)
 }
 
+pub spec fn Ratio.times(self, other: Ratio) -> Ratio {
+  Ratio(@top * other.top, @bottom * other.bottom)
+}
+
 pub spec fn Ratio.sum(ratios: [Ratio]) -> Ratio {
   last = ratios.last() else return Ratio(0, 1)
   Ratio.sum(ratios[..ratios.size - 1]).plus(last)

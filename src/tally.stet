@@ -105,6 +105,19 @@ pub fn Tally.sum(tallies: [Tally]) -> Tally {
   sum
 }
 
+// Returns what these trips count for, if they're in a scenario that has this chance.
+pub fn Tally.weighted(self, chance: Fraction) -> Tally {
+  claim result.opened() == chance.value().times(@opened())
+  claim result.lost() == chance.value().times(@lost())
+
+  Tally {
+    openings: @openings.mul(chance.top),
+    covered: @covered.mul(chance.top),
+    uncovered: @uncovered.mul(chance.top),
+    scale: @scale.mul(chance.bottom),
+  }
+}
+
 pub fn Tally.expected_openings(self) -> Fraction {
   claim result.value() == @opened()
 

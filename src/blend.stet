@@ -1,0 +1,71 @@
+// Forecasts each scenario on its own, under one rule, and weights their numbers by their chances.
+import ./forecast { Forecast }
+import ./fraction { Fraction }
+import ./ratio { Ratio }
+import ./rules { Rule }
+import ./scenario { WholePlan }
+import ./spread { StateLimit, max_states }
+import ./tally { Tally }
+
+// One scenario's chance, and its week if it happens.
+pub data Part { chance: Fraction, forecast: Forecast }
+
+// The parts are in the order of the plan's scenarios.
+pub data Blend { rule: Rule, parts: List<Part> }
+
+// Only one scenario's states are in memory at a time, and each has the whole limit to itself.
+pub fn Blend.new(plan: WholePlan, rule: Rule, limit: StateLimit = max_states) -> Blend {
+  claim if succeeds {
+    result.rule == rule and result.parts.size == plan.scenarios.size
+  }
+
+  claim if succeeds {
+    every at, scenario in plan.scenarios {
+      result.parts[at].chance == scenario.chance
+        and identical(result.parts[at].forecast, Forecast(plan.plan_in(scenario), rule, limit))
+    }
+  }
+
+  var parts = List<Part>()
+  for scenario in plan.scenarios {
+    forecast = Forecast(plan.plan_in(scenario), rule, limit)
+    parts.push(Part { chance: scenario.chance, forecast })
+  }
+
+  Blend { rule, parts }
+}
+
+// Whether it's the sum of a term for each scenario, which is its chance times its own number.
+spec fn Blend.adds_up_to(self, sum: Fraction, number: fn(Forecast) -> Fraction) -> Bool {
+  every terms: List<Ratio> {
+    are_right = terms.size == @parts.size and every at, part in @parts {
+      terms[at] == part.chance.value().times(number(part.forecast).value())
+    }
+
+    if are_right { sum.value().equals(Ratio.sum(terms)) }
+  }
+}
+
+// Weights a chance or an expected number. It would be wrong for a share, which needs `trips`.
+pub fn Blend.weighted(self, number: fn(Forecast) -> Fraction) -> Fraction {
+  claim @adds_up_to(result, number)
+
+  Fraction.sum(@parts.map(part => part.chance.mul(number(part.forecast))))
+}
+
+// Weights the openings, and the covered and uncovered trips.
+pub fn Blend.trips(self, tally: fn(Forecast) -> Tally) -> Tally {
+  claim result.opened()
+    .equals(Ratio.sum(@parts.map(part => part.chance.value().times(tally(part.forecast).opened()))))
+  claim result.lost()
+    .equals(Ratio.sum(@parts.map(part => part.chance.value().times(tally(part.forecast).lost()))))
+
+  Tally.sum(@parts.map(part => tally(part.forecast).weighted(part.chance)))
+}
+
+// Returns the expected number of uncovered trips in the week.
+pub fn Blend.uncovered(self) -> Fraction {
+  claim @adds_up_to(result, Forecast.uncovered)
+
+  @weighted(Forecast.uncovered)
+}
