@@ -1,12 +1,13 @@
 // Forecasts each of several alternatives, and picks the one that leaves the fewest trips uncovered.
-import ./forecast { Forecast }
+// The scheduler commits before knowing the scenario, so that's by the weighted number.
+import ./blend { Blend }
 import ./fraction { find_least }
-import ./plan { Plan }
 import ./rules { Rule }
+import ./scenario { WholePlan }
 import ./week { Day, Length, days_in_week }
 
 // `best` is a position in `forecasts`.
-pub type Choice { pub readonly forecasts: List<Forecast>, pub readonly best: Size }
+pub type Choice { pub readonly forecasts: List<Blend>, pub readonly best: Size }
   where best < forecasts.size
   claim every other in @forecasts { @forecasts[@best].uncovered().is_at_most(other.uncovered()) }
 
@@ -15,7 +16,7 @@ pub type Choice { pub readonly forecasts: List<Forecast>, pub readonly best: Siz
     not other.uncovered().is_at_most(@forecasts[@best].uncovered())
   }
 
-fn Choice.new(take forecasts: List<Forecast>) -> Choice {
+fn Choice.new(take forecasts: List<Blend>) -> Choice {
   require forecasts.size > 0
   claim identical(result.forecasts, old forecasts)
 
@@ -23,7 +24,7 @@ fn Choice.new(take forecasts: List<Forecast>) -> Choice {
   Choice { forecasts, best }
 }
 
-pub fn Choice.winner(self) -> read Forecast {
+pub fn Choice.winner(self) -> read Blend {
   claim identical(result, @forecasts[@best])
 
   @forecasts[@best]
@@ -37,51 +38,56 @@ pub fn Choice.is_best(self, at: Size) -> Bool {
   @forecasts[at].uncovered().compare(@winner().uncovered()) == 0
 }
 
-pub fn compare_rules(plan: Plan) -> Choice {
+// Returns true if the best one leaves fewer trips uncovered than `other` does.
+pub fn Choice.improves_on(self, other: Blend) -> Bool {
+  claim result == not other.uncovered().is_at_most(@winner().uncovered())
+
+  @winner().uncovered().compare(other.uncovered()) < 0
+}
+
+pub fn compare_rules(plan: WholePlan) -> Choice {
   // Each rule's forecast is at that rule's position.
   claim if succeeds { result.forecasts.size == Rule.all.size }
   claim if succeeds {
-    every rule: Rule { identical(result.forecasts[Int(rule)], Forecast(plan, rule)) }
+    every rule: Rule { identical(result.forecasts[Int(rule)], Blend(plan, rule)) }
   }
 
   claim if succeeds {
     every rule: Rule {
-      result.winner().uncovered().is_at_most(Forecast(plan, rule).uncovered())
+      result.winner().uncovered().is_at_most(Blend(plan, rule).uncovered())
     }
   }
 
   claim if succeeds {
-    identical(result.winner(), Forecast(plan, result.winner().rule))
+    identical(result.winner(), Blend(plan, result.winner().rule))
   }
 
-  Choice(Rule.all.map(rule => Forecast(plan, rule)))
+  Choice(Rule.all.map(rule => Blend(plan, rule)))
 }
 
 // Tries one extra block on each day. The forecasts are in the order of their starts, from Monday.
-pub fn compare_starts(plan: Plan, rule: Rule, length: Length) -> Choice {
+pub fn compare_starts(plan: WholePlan, rule: Rule, length: Length) -> Choice {
   claim if succeeds { result.forecasts.size == days_in_week }
   claim if succeeds {
     every start: Day {
-      identical(result.forecasts[start], Forecast(plan.with_block(start, length), rule))
+      identical(result.forecasts[start], Blend(plan.with_block(start, length), rule))
     }
   }
 
   claim if succeeds {
-    identical(result.winner(), Forecast(plan.with_block(result.best, length), rule))
+    identical(result.winner(), Blend(plan.with_block(result.best, length), rule))
   }
 
   claim if succeeds {
     every start: Day {
       result.winner()
         .uncovered()
-        .is_at_most(Forecast(plan.with_block(start, length), rule).uncovered())
+        .is_at_most(Blend(plan.with_block(start, length), rule).uncovered())
     }
   }
 
-  var forecasts = List<Forecast>()
-  for start in 0..days_in_week {
-    forecasts.push(Forecast(plan.with_block(start, length), rule))
-  }
+  var forecasts = List<Blend>()
+  for start in 0..days_in_week { forecasts.push(Blend(plan.with_block(start, length), rule)) }
 
   Choice(forecasts)
 }

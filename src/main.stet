@@ -1,12 +1,12 @@
 import cli
 import io
 import system
+import ./blend { Blend }
 import ./choice { compare_rules, compare_starts }
-import ./forecast { Forecast }
 import ./parse { parse_plan }
-import ./plan { Plan }
 import ./report { Style }
 import ./rules { Rule }
+import ./scenario { WholePlan }
 import ./spread { TooBig, max_states }
 import ./week { Length }
 
@@ -23,18 +23,18 @@ data Options {
 Options is cli.Cli { plan as "PLAN", rule as "--rule", extra as "--extra DAYS" }
 
 // The report is on the rule that was named, or else on the best.
-spec fn is_reported(forecast: Forecast, plan: Plan, rule: Rule?) -> Bool {
+spec fn is_reported(forecast: Blend, plan: WholePlan, rule: Rule?) -> Bool {
   compare_rules(plan) returns by_rule
-    and Forecast(plan, rule else by_rule.winner().rule) returns reported
+    and Blend(plan, rule else by_rule.winner().rule) returns reported
     and identical(forecast, reported)
 }
 
-fn full_report(plan: Plan, rule: Rule?, extra: Length, style: Style) -> Text {
+fn full_report(plan: WholePlan, rule: Rule?, extra: Length, style: Style) -> Text {
   claim before report.rules_compared(choice, _) { identical(choice, compare_rules(plan)) }
   claim before report.trips_by_day(forecast, _) { is_reported(forecast, plan, rule) }
-  claim before report.cover_by_length(forecast, _) { is_reported(forecast, plan, rule) }
-  claim before report.people_free(forecast, _) { is_reported(forecast, plan, rule) }
-  claim before report.morning_odds(forecast, _) { is_reported(forecast, plan, rule) }
+  claim before report.cover_by_length(forecast, _, _) { is_reported(forecast, plan, rule) }
+  claim before report.people_free(forecast, _, _) { is_reported(forecast, plan, rule) }
+  claim before report.morning_odds(forecast, _, _) { is_reported(forecast, plan, rule) }
 
   // The extra block is tried on the same plan under that rule, and is set beside that forecast.
   claim before report.starts_compared(without, starts, length, _) {
@@ -48,9 +48,9 @@ fn full_report(plan: Plan, rule: Rule?, extra: Length, style: Style) -> Text {
   sections = [
     report.rules_compared(by_rule, style),
     report.trips_by_day(shown, style),
-    report.cover_by_length(shown, style),
-    report.people_free(shown, style),
-    report.morning_odds(shown, style),
+    report.cover_by_length(shown, plan.usual.trip_lengths(), style),
+    report.people_free(shown, plan.usual.merged_from(), style),
+    report.morning_odds(shown, plan.usual.trip_lengths(), style),
     report.starts_compared(shown, compare_starts(plan, shown.rule, extra), extra, style),
   ]
 
@@ -68,9 +68,9 @@ fn main() -> u8 {
   options = cli.read<Options>("standby") catch e { return cli.report(e) }
   bytes = io.reader_or_stdin(options.plan.path()).read_all() catch e { return refuse("{e}") }
   text = bytes.utf8() else return refuse("the plan isn't UTF-8 text")
-  plan = parse_plan(text) catch e { return refuse(e.message) }
+  plan = WholePlan.certain(parse_plan(text)) catch e { return refuse(e.message) }
   style = if options.exact { Style.exact } else { :rounded }
-  extra = options.extra else plan.longest()
+  extra = options.extra else plan.usual.longest()
   output = full_report(plan, options.rule, extra, style) catch TooBig {} {
     return refuse(too_big_message())
   }

@@ -1,10 +1,11 @@
 // Lays out the results as tables.
 import unicode { Align, format_table }
+import ./blend { Blend }
 import ./choice { Choice }
-import ./forecast { Forecast, Outcome, total }
+import ./forecast { DayForecast, Forecast, total }
 import ./fraction { Fraction, decimal_text, whole }
 import ./tally { Tally }
-import ./week { Length, day_names }
+import ./week { Day, Length, day_names, days_in_week }
 
 pub type Style = rounded | exact
 
@@ -52,11 +53,11 @@ fn week_header(name: Str) -> List<Text> {
   row(name, ["Uncovered trips", "Uncovered trip days", "Chance all covered"])
 }
 
-fn week_row(name: Str, forecast: Forecast, is_best: Bool, style: Style) -> List<Text> {
+fn week_row(name: Str, blend: Blend, is_best: Bool, style: Style) -> List<Text> {
   var cells = row(name, [
-    style.number(forecast.uncovered()),
-    style.number(forecast.uncovered_days()),
-    style.chance(forecast.all_covered()),
+    style.number(blend.uncovered()),
+    style.number(blend.weighted(Forecast.uncovered_days)),
+    style.chance(blend.weighted(Forecast.all_covered)),
   ])
 
   if is_best { cells.push("best") }
@@ -73,16 +74,19 @@ pub fn rules_compared(choice: Choice, style: Style) -> Text {
   section("Assignment rules over the week", week_header("Rule"), rows) + legend
 }
 
-pub fn trips_by_day(forecast: Forecast, style: Style) -> Text {
+pub fn trips_by_day(blend: Blend, style: Style) -> Text {
   var rows = List<List<Text>>()
-  for today, day in forecast.days {
-    rows.push(trips_row(day_names[today], total(day.outcomes), day.all_covered, style))
+  for today, name in day_names {
+    tally = blend.trips(week => total(week.days[today].outcomes))
+    rows.push(trips_row(name, tally, blend.weighted(week => week.days[today].all_covered), style))
   }
 
-  rows.push(trips_row("Week", total(forecast.outcomes()), forecast.all_covered(), style))
+  rows.push(trips_row("Week", week_trips(blend), blend.weighted(Forecast.all_covered), style))
   header: List<Text> = ["Day", "Openings", "Covered", "Uncovered", "Chance all covered"]
-  section("Expected trips by day (rule: {forecast.rule.name})", header, rows)
+  section("Expected trips by day (rule: {blend.rule.name})", header, rows)
 }
+
+fn week_trips(blend: Blend) -> Tally { blend.trips(week => total(week.outcomes())) }
 
 fn trips_row(name: Str, tally: Tally, all_covered: Fraction, style: Style) -> List<Text> {
   row(name, [
@@ -93,44 +97,54 @@ fn trips_row(name: Str, tally: Tally, all_covered: Fraction, style: Style) -> Li
   ])
 }
 
-fn trip_lengths(forecast: Forecast) -> List<Length> {
-  Set.of(forecast.outcomes().map(outcome => outcome.length)).keys().sorted()
-}
-
 fn length_header(lengths: [Length]) -> List<Text> { row("Day", lengths.map(each => "{each}-day")) }
 
-pub fn cover_by_length(forecast: Forecast, style: Style) -> Text {
-  lengths = trip_lengths(forecast)
+pub fn cover_by_length(blend: Blend, lengths: [Length], style: Style) -> Text {
   var rows = List<List<Text>>()
-  for today, day in forecast.days {
-    rows.push(row(day_names[today], covered_shares(day.outcomes, lengths, style)))
+  for today, name in day_names {
+    rows.push(row(name, covered_shares(blend, today, today, lengths, style)))
   }
 
-  rows.push(row("Week", covered_shares(forecast.outcomes(), lengths, style)))
+  rows.push(row("Week", covered_shares(blend, 0, days_in_week - 1, lengths, style)))
   section("Share of openings covered, by trip length", length_header(lengths), rows)
 }
 
-fn covered_shares(outcomes: [Outcome], lengths: [Length], style: Style) -> List<Text> {
+fn covered_shares(
+  blend: Blend,
+  first: Day,
+  last: Day,
+  lengths: [Length],
+  style: Style,
+) -> List<Text> {
   lengths.map(length => {
-    tally = total(outcomes.filter(outcome => outcome.length == length))
+    tally = blend.trips(week => total_of_length(week.days[first..last + 1], length))
     if tally.covered_share() is some(share) { style.chance(share) } else { "-" }
   })
 }
 
-pub fn people_free(forecast: Forecast, style: Style) -> Text {
-  var amounts = Set.of(forecast.days.flat_map(day => day.morning.days_left())).keys().sorted()
+fn total_of_length(days: [DayForecast], length: Length) -> Tally {
+  total(days.flat_map(day => day.outcomes.filter(outcome => outcome.length == length)))
+}
+
+pub fn people_free(blend: Blend, merged_from: Length?, style: Style) -> Text {
+  seen = blend.parts.flat_map(part => part.forecast.days.flat_map(day => day.morning.days_left()))
+  var amounts = Set.of(seen).keys().sorted()
   var merged: Length? = none
-  if forecast.merged_from is some(from) and amounts.any(days => days >= from) {
+  if merged_from is some(from) and amounts.any(days => days >= from) {
     amounts.retain(days => days < from)
     merged = from
   }
 
   var rows = List<List<Text>>()
-  for today, day in forecast.days {
-    var people = amounts.map(days => day.morning.people_with(days))
-    if merged is some(from) { people.push(day.morning.people_with_at_least(from)) }
-    people.push(day.morning.people_free())
-    rows.push(row(day_names[today], people.map(each => style.number(each))))
+  for today, name in day_names {
+    var people =
+      amounts.map(days => blend.weighted(week => week.days[today].morning.people_with(days)))
+    if merged is some(from) {
+      people.push(blend.weighted(week => week.days[today].morning.people_with_at_least(from)))
+    }
+
+    people.push(blend.weighted(week => week.days[today].morning.people_free()))
+    rows.push(row(name, people.map(each => style.number(each))))
   }
 
   var header = row("Day", amounts.map(days => "{days} left"))
@@ -139,19 +153,19 @@ pub fn people_free(forecast: Forecast, style: Style) -> Text {
   section("Expected people free each morning, by days left", header, rows)
 }
 
-pub fn morning_odds(forecast: Forecast, style: Style) -> Text {
-  lengths = trip_lengths(forecast)
+pub fn morning_odds(blend: Blend, lengths: [Length], style: Style) -> Text {
   var rows = List<List<Text>>()
-  for today, day in forecast.days {
-    chances = lengths.map(length => style.chance(day.morning.can_cover(length)))
-    rows.push(row(day_names[today], chances))
+  for today, name in day_names {
+    chances =
+      lengths.map(length => blend.weighted(week => week.days[today].morning.can_cover(length)))
+    rows.push(row(name, chances.map(each => style.chance(each))))
   }
 
   section("Chance each morning that somebody can take a trip", length_header(lengths), rows)
 }
 
-pub fn starts_compared(without: Forecast, choice: Choice, length: Length, style: Style) -> Text {
-  helps = choice.winner().uncovered().compare(without.uncovered()) < 0
+pub fn starts_compared(without: Blend, choice: Choice, length: Length, style: Style) -> Text {
+  helps = choice.improves_on(without)
   var rows: List<List<Text>> = [week_row("None", without, false, style)]
   for start, forecast in choice.forecasts {
     rows.push(week_row(day_names[start], forecast, helps and choice.is_best(start), style))
