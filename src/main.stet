@@ -68,7 +68,7 @@ fn main() -> u8 {
   options = cli.read<Options>("standby") catch e { return cli.report(e) }
   bytes = io.reader_or_stdin(options.plan.path()).read_all() catch e { return refuse("{e}") }
   text = bytes.utf8() else return refuse("the plan isn't UTF-8 text")
-  plan = WholePlan.certain(parse_plan(text)) catch e { return refuse(e.message) }
+  plan = parse_plan(text) catch e { return refuse(e.message) }
   style = if options.exact { Style.exact } else { :rounded }
   extra = options.extra else plan.usual.longest()
   output = full_report(plan, options.rule, extra, style) catch TooBig {} {

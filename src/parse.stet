@@ -2,28 +2,66 @@
 //
 //     block Mon 5-day x2
 //     trips Mon-Fri 3-day 70% 25% 5%
+//     scenario storm 20%
+//     trips Thu-Fri 3-day 10% 40% 50% in storm
 import big { Nat }
 import system
 import ./crew { Group }
 import ./fraction { Fraction, whole }
 import ./odds { Odds }
-import ./plan { Demand, Plan }
-import ./week { Day, Length, Window, day_named, day_names, days_in_week }
+import ./plan { Days, Demand, Plan, lengths_in, no_trips }
+import ./scenario { Scenario, WholePlan }
+import ./week { Day, Length, Window, day_named, day_names }
 
 // What's wrong with a plan, in words for the scheduler.
 pub data Mistake { message: Text }
 
-pub fn parse_plan(text: Str) -> Plan {
-  var plan = Plan { blocks: [], days: List.filled(days_in_week, List<Demand>()) }
+// What the lines so far say. They come in any order, so a name may be used before it's declared.
+type Draft {
+  blocks: List<Group> = [],
+  usual: Days,
+  declared: Map<Text, Fraction> = Map(),
+  used: Map<Text, Use> = Map(),
+}
+
+// The odds that are given for a name after `in`.
+type Use { first_line: Int, days: Days }
+
+pub fn parse_plan(text: Str) -> WholePlan {
+  var draft = Draft { usual: no_trips() }
   for index, line in with_line_feeds(text).lines() {
-    add_line(edit plan, line) catch e { fail Mistake { message: "line {index + 1}: {e.message}" } }
+    draft.add_line(line, index + 1) catch e { fail e.on_line(index + 1) }
   }
 
-  if plan.days.all(demands => demands.is_empty()) {
+  draft.finish()
+}
+
+fn Mistake.on_line(self, number: Int) -> Mistake {
+  Mistake { message: "line {number}: {@message}" }
+}
+
+fn undeclared(name: Str) -> Mistake {
+  Mistake { message: "the plan doesn't declare a scenario \"{name}\"" }
+}
+
+fn Draft.finish(self) -> WholePlan {
+  for name, use in @used {
+    if not @declared.has(name) { fail undeclared(name).on_line(use.first_line) }
+  }
+
+  if lengths_in(@usual).is_empty() and @used.is_empty() {
     fail Mistake { message: "the plan has no trips line, so there's nothing to cover" }
   }
 
-  plan
+  if @declared.is_empty() {
+    return WholePlan.certain(Plan { blocks: @blocks, days: @usual })
+  }
+
+  scenarios = @declared.map((name, chance) => {
+    Scenario { name, chance, days: @used.get(name)?.days else no_trips() }
+  })
+
+  WholePlan(@blocks, @usual, scenarios) catch e { fail wrong_total("the scenarios", e.sum) }
 }
 
 // An editor may show any of these as the end of a line, so a comment mustn't run on past one. The
@@ -36,16 +74,31 @@ fn with_line_feeds(text: Str) -> Text {
   plain
 }
 
-fn add_line(edit plan: Plan, line: Str) {
+fn Draft.add_line(edit self, line: Str, number: Int) {
   words = line.cut('#').0.words().list()
   match words {
     [] => {}
-    ["block", start, length] => plan.blocks.push(parse_block(start, length, "x1"))
-    ["block", start, length, people] => plan.blocks.push(parse_block(start, length, people))
+    ["block", start, length] => @blocks.push(parse_block(start, length, "x1"))
+    ["block", start, length, people] => @blocks.push(parse_block(start, length, people))
     ["block", ..] => fail Mistake { message: "expected a line such as: block Mon 5-day x2" }
-    ["trips", days, length, _, ..] => add_trips(edit plan, days, length, words[3..])
+    ["trips", days, length, _, .., "in", names] => {
+      trips = parse_trips(days, length, words[3..words.size - 2])
+      for name in names.split(',') {
+        edit use =
+          @used.get_or_insert(parse_name(name), Use { first_line: number, days: no_trips() })
+        add_trips(edit use.days, trips) catch e {
+          fail Mistake { message: "{e.message} in {name}" }
+        }
+      }
+    }
+    ["trips", ..] if words.has("in") => {
+      fail Mistake { message: "expected a line such as: trips Mon 3-day 70% 30% in storm,flu" }
+    }
+    ["trips", days, length, _, ..] => add_trips(edit @usual, parse_trips(days, length, words[3..]))
     ["trips", ..] => fail Mistake { message: "expected a line such as: trips Mon 3-day 70% 30%" }
-    [other, ..] => fail expected("block or trips", other)
+    ["scenario", name, chance] => @declare(parse_name(name), chance)
+    ["scenario", ..] => fail Mistake { message: "expected a line such as: scenario storm 20%" }
+    [other, ..] => fail expected("block, trips or scenario", other)
   }
 }
 
@@ -61,16 +114,43 @@ fn parse_block(start: Str, length: Str, people: Str) -> Group {
   }
 }
 
-fn add_trips(edit plan: Plan, days_word: Str, length_word: Str, chances: [Str]) {
-  days = parse_days(days_word)
-  length = parse_length(length_word)
-  odds = parse_odds(chances)
-  for day in days {
-    if plan.days[day].any(demand => demand.length == length) {
+fn Draft.declare(edit self, name: Str, chance_word: Str) {
+  chance = read_chance(chance_word)
+  if chance.top.is_zero() { fail expected("a chance above 0", chance_word) }
+  if @declared.has(name) {
+    fail Mistake { message: "the scenario \"{name}\" is already declared" }
+  }
+
+  @declared[name] = chance
+}
+
+fn parse_name(word: Str) -> Str {
+  is_name = word.get(0) is some('a'..='z') and word.bytes.all(c => c is 'a'..='z' | '0'..='9' | '-')
+  if not is_name {
+    fail expected("a name in small letters, such as storm or flu-2", word)
+  }
+
+  word
+}
+
+// What a trips line says, apart from the scenarios that it's for.
+type Trips { days: List<Day>, demand: Demand }
+
+fn parse_trips(days: Str, length: Str, chances: [Str]) -> Trips {
+  Trips {
+    days: parse_days(days),
+    demand: Demand { length: parse_length(length), odds: parse_odds(chances) },
+  }
+}
+
+fn add_trips(edit days: Days, trips: Trips) {
+  length = trips.demand.length
+  for day in trips.days {
+    if days[day].any(demand => demand.length == length) {
       fail Mistake { message: "{day_names[day]} already has odds for {length}-day trips" }
     }
 
-    plan.days[day].push(Demand { length, odds })
+    days[day].push(trips.demand)
   }
 }
 
@@ -102,14 +182,16 @@ fn parse_length(word: Str) -> Length {
 fn parse_count(digits: Str?) -> Length? { Length.of(try (try digits).parse_digits(10)) }
 
 fn parse_odds(words: [Str]) -> Odds {
-  chances = words.map(word => {
-    parse_chance(word) else fail expected("a chance, such as 25%, 0.25 or 1/4", word)
-  })
+  chances = words.map(word => read_chance(word))
+  Odds(chances) catch e { fail wrong_total("0, 1, 2... trips", e.sum) }
+}
 
-  Odds(chances) catch e {
-    sum = e.sum.exact_chance_text()
-    fail Mistake { message: "the chances of 0, 1, 2... trips add up to {sum}, and not to 100%" }
-  }
+fn wrong_total(what: Str, sum: Fraction) -> Mistake {
+  Mistake { message: "the chances of {what} add up to {sum.exact_chance_text()}, and not to 100%" }
+}
+
+fn read_chance(word: Str) -> Fraction {
+  parse_chance(word) else fail expected("a chance, such as 25%, 0.25 or 1/4", word)
 }
 
 fn parse_chance(word: Str) -> Fraction? {

@@ -2,7 +2,7 @@ test "a plan has blocks and trips, in any order, with comments" {
   plan = parse_plan(
     "\u{feff}# A base\r\ntrips mon-Tue,SUNDAY 2-day 1/2 25% .25\r\n\r\n"
       + "\tblock Wed 5-day x3  # Captains\nblock Mon 1-day"
-  )
+  ).usual
 
   expect plan.blocks
     == [Group { window: Window(2, 5), people: 3 }, Group { window: Window(0, 1), people: 1 }]
@@ -34,7 +34,8 @@ fn mistake(text: Str) -> Text {
 }
 
 test "a mistake is reported with its line" {
-  expect mistake("\nblok Mon 3-day") == `line 2: expected block or trips, but found "blok"`
+  expect mistake("\nblok Mon 3-day")
+    == `line 2: expected block, trips or scenario, but found "blok"`
   expect mistake("block Mon") == "line 1: expected a line such as: block Mon 5-day x2"
   expect mistake("trips Mon 1-day") == "line 1: expected a line such as: trips Mon 3-day 70% 30%"
   expect mistake("block Mon-Wed 3-day")
@@ -64,7 +65,7 @@ test "a wrong total is given as a percentage, or else as a plain fraction" {
 }
 
 test "a comment ends at a carriage return, or at a line separator" {
-  plan = parse_plan("trips Mon 1-day 0 1  # Daily{each("\r", "\u{2028}")}block Mon 3-day")
+  plan = parse_plan("trips Mon 1-day 0 1  # Daily{each("\r", "\u{2028}")}block Mon 3-day").usual
   expect plan.blocks == [Group { window: Window(0, 3), people: 1 }]
 }
 
@@ -146,7 +147,7 @@ test "a plan means what its lines say, however they're written" (
   var text = blocks.map(block => block.text()).join("")
   for at, line in trips { text.add(line.text(at + 1)) }
 
-  plan = parse_plan(text)
+  plan = parse_plan(text).usual
   expect plan.blocks == blocks.map(block => {
     Group { window: Window(block.start, block.length), people: block.people else 1 }
   })
@@ -189,4 +190,79 @@ test "it's a percentage if decimals can hold it" (a: Thousandths, b: u16, notati
   sum = a + Int(b)
   tenths = if sum % 10 == 0 { "" } else { ".{sum % 10}" }
   expect (reported_total(notation.write(a), notation.write(b)) else "100%") == "{sum / 10}{tenths}%"
+}
+
+test "scenarios keep the order in which they're declared, even after the lines that use them" {
+  plan = parse_plan("""
+    trips Mon 2-day 1/4 3/4 in in,flu-2  # A name may be any word.
+    scenario flu-2 1/4
+    trips Mon 2-day 1/2 1/2
+    scenario calm 0.5
+    scenario in 25%
+    """)
+
+  read_back = plan.scenarios.map(scenario => {
+    odds = plan.plan_in(scenario).days[0].flat_map(demand => chances_in(demand.odds))
+    "{scenario.name else "?"} {scenario.chance.exact_text()}: {odds.join(" ")}"
+  })
+
+  expect read_back == ["flu-2 1/4: 1/4 3/4", "calm 1/2: 1/2 1/2", "in 1/4: 1/4 3/4"]
+}
+
+test "a scenario line has a name, and a chance above 0" {
+  expect mistake("scenario storm 100%\ntrips Mon 1-day 1 in storm") == "none"
+  expect mistake(each("scenario", "scenario storm", "scenario big storm 1"))
+    == "line 1: expected a line such as: scenario storm 20%"
+  expect mistake("scenario storm 0/5") == `line 1: expected a chance above 0, but found "0/5"`
+  expect mistake("scenario storm -1")
+    == `line 1: expected a chance, such as 25%, 0.25 or 1/4, but found "-1"`
+}
+
+test "a name is a small letter, and then small letters, digits or hyphens" {
+  name = each("Storm", "stOrm", "2nd", "-a", "a_b", "föhn")
+  expect mistake(each("scenario {name} 1", "trips Mon 1-day 1 in calm,{name}"))
+    == "line 1: expected a name in small letters, such as storm or flu-2, but found \"{name}\""
+}
+
+test "`in` comes after the chances, and has one word of names" {
+  expect mistake("trips Mon 1-day {each("in storm", "1 in", "1 in storm, flu", "in storm 1")}")
+    == "line 1: expected a line such as: trips Mon 3-day 70% 30% in storm,flu"
+  expect mistake("trips Mon 1-day 1 in storm,").ends_with(`but found ""`)
+  expect mistake("trips Mon 1-day 1 in storm in flu").ends_with(`but found "in"`)
+}
+
+const two_scenarios = "scenario calm 80%\nscenario storm 20%\n"
+
+test "a name has to be declared, and only once" {
+  expect mistake(two_scenarios + "scenario calm 80%")
+    == `line 3: the scenario "calm" is already declared`
+  expect mistake(two_scenarios + "trips Mon 1-day 1 in storm,flu\ntrips Tue 1-day 1 in fog,flu")
+    == `line 3: the plan doesn't declare a scenario "flu"`
+  expect mistake("trips Mon 1-day 1 in storm")
+    == `line 1: the plan doesn't declare a scenario "storm"`
+}
+
+test "odds are given once for a day, a length and a scenario" {
+  expect mistake(
+    two_scenarios + """
+      block Mon 5-day
+      trips Mon-Thu 1-day 50% 50% in calm,storm
+      trips Thu-Fri 1-day 10% 90% in storm
+      """
+  ) == "line 5: Thu already has odds for 1-day trips in storm"
+  expect mistake(two_scenarios + "trips Mon 1-day 1 in storm,storm")
+    == "line 3: Mon already has odds for 1-day trips in storm"
+
+  // Two lines without `in` clash even if every scenario replaces them.
+  expect mistake(
+    two_scenarios + "trips Mon 1-day 1 in calm,storm\ntrips Mon 1-day 1\ntrips Mon 1-day 1"
+  ) == "line 5: Mon already has odds for 1-day trips"
+}
+
+test "scenarios have to add up to 100%, and the plan still needs a trips line" {
+  expect mistake("block Mon 5-day\nscenario calm 70%\nscenario storm 20%\ntrips Mon 1-day 50% 50%")
+    == "the chances of the scenarios add up to 90%, and not to 100%"
+  expect mistake(two_scenarios + "scenario flu 1/3\ntrips Mon 1-day 1")
+    == "the chances of the scenarios add up to 4/3, and not to 100%"
+  expect mistake(two_scenarios) == "the plan has no trips line, so there's nothing to cover"
 }
