@@ -35,6 +35,13 @@ pub fn Blend.new(plan: WholePlan, rule: Rule, limit: StateLimit = max_states) ->
   Blend { rule, parts }
 }
 
+// Returns the week as if the scenario at `at` were certain.
+pub fn Blend.given(self, at: Size) -> Blend {
+  require at < @parts.size
+
+  Blend { rule: @rule, parts: [Part { chance: Fraction(1), forecast: @parts[at].forecast }] }
+}
+
 // Whether it's the sum of a term for each scenario, which is its chance times its own number.
 spec fn Blend.adds_up_to(self, sum: Fraction, number: fn(Forecast) -> Fraction) -> Bool {
   every terms: List<Ratio> {

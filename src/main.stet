@@ -43,16 +43,28 @@ fn full_report(plan: WholePlan, rule: Rule?, extra: Length, style: Style) -> Tex
       and length == extra
   }
 
+  // Each scenario's row is under that same rule, and the same choice of start.
+  claim before report.by_scenario(scenarios, without, starts, _) {
+    scenarios == plan.scenarios
+      and is_reported(without, plan, rule)
+      and identical(starts, compare_starts(plan, without.rule, extra))
+  }
+
   by_rule = compare_rules(plan)
   shown = by_rule.forecasts[if rule is some(named) { Int(named) } else { by_rule.best }]
-  sections = [
+  by_start = compare_starts(plan, shown.rule, extra)
+  var sections: List<Text> = [
     report.rules_compared(by_rule, style),
     report.trips_by_day(shown, style),
     report.cover_by_length(shown, plan.usual.trip_lengths(), style),
     report.people_free(shown, plan.usual.merged_from(), style),
     report.morning_odds(shown, plan.usual.trip_lengths(), style),
-    report.starts_compared(shown, compare_starts(plan, shown.rule, extra), extra, style),
+    report.starts_compared(shown, by_start, extra, style),
   ]
+
+  if plan.has_scenario_lines() {
+    sections.push(report.by_scenario(plan.scenarios, shown, by_start, style))
+  }
 
   sections.join("\n")
 }

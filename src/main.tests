@@ -273,6 +273,69 @@ test "a whole report for twenty people with blocks of 10 to 29 days" with scenar
   expect_report("", plan, twenty_people_report)
 }
 
+const empty_calm_report: [u8] = embed "../test/reports/empty-calm.txt"
+
+test "a whole report in which one scenario has no trips" with scenarios {
+  plan = """
+    block Mon 2-day
+    scenario calm 50%
+    scenario storm 50%
+    trips Mon 2-day 0% 100% in storm
+    trips Tue 1-day 0% 100% in storm
+    """
+  expect_report("", plan, empty_calm_report)
+}
+
+const three_scenarios_report: [u8] = embed "../test/reports/three-scenarios.txt"
+
+test "a whole report for three scenarios, in which no start helps" with scenarios {
+  plan = """
+    trips Tue-Wed 2-day 1/4 1/4 1/2 in storm,flu-2  # Replaces the usual odds.
+    scenario storm 1/6
+    block Mon 4-day x2
+    trips Mon-Wed 2-day 50% 50%
+    scenario calm 0.5
+    trips Mon 3-day 0 1 in flu-2
+    scenario flu-2 1/3
+    """
+  expect_report("--rule roomiest --extra 1 --exact", plan, three_scenarios_report)
+}
+
+const calm_or_storm = """
+  block Mon 4-day
+  block Mon 3-day
+  block Fri 3-day
+  block Sat 5-day
+  scenario calm 75%
+  scenario storm 25%
+  trips Mon-Sun 1-day 70% 30%
+  trips Mon-Fri 3-day 60% 40%
+  trips Thu-Fri 1-day 10% 40% 50% in storm
+  trips Thu 2-day 25% 75% in storm
+  """
+
+const calm_or_storm_report: [u8] = embed "../test/reports/calm-or-storm.txt"
+
+test "a whole report whose rule and start aren't the best for the storm" with scenarios {
+  expect_report("--extra 3", calm_or_storm, calm_or_storm_report)
+}
+
+const calm_or_charter = """
+  block Mon 9-day
+  block Tue 3-day
+  scenario calm 90%
+  scenario charter 10%
+  trips Mon-Sun 2-day 50% 50%
+  trips Wed 4-day 20% 80% in charter
+  trips Sat,Sun 2-day 100% in charter
+  """
+
+const calm_or_charter_report: [u8] = embed "../test/reports/calm-or-charter.txt"
+
+test "a whole report in which only one scenario has the longest trip" with scenarios {
+  expect_report("", calm_or_charter, calm_or_charter_report)
+}
+
 test "each start is tried for the extra block" with scenarios {
   // A block from Tuesday ends too soon for Wednesday's trip, and one from Thursday starts too late.
   plan = "trips Mon 1-day 3/4 1/4\ntrips Wed 2-day 1/2 1/2\ntrips Thu 1-day 4/5 1/5"

@@ -4,6 +4,7 @@ import ./blend { Blend }
 import ./choice { Choice }
 import ./forecast { DayForecast, Forecast, total }
 import ./fraction { Fraction, decimal_text, whole }
+import ./scenario { Scenario }
 import ./tally { Tally }
 import ./week { Day, Length, day_names, days_in_week }
 
@@ -49,17 +50,20 @@ fn section(title: Str, header: List<Text>, rows: List<List<Text>>) -> Text {
 
 fn row(name: Str, cells: List<Text>) -> List<Text> { ["{name}"] + cells }
 
-fn week_header(name: Str) -> List<Text> {
-  row(name, ["Uncovered trips", "Uncovered trip days", "Chance all covered"])
-}
+const week_columns: List<Text> = ["Uncovered trips", "Uncovered trip days", "Chance all covered"]
 
-fn week_row(name: Str, blend: Blend, is_best: Bool, style: Style) -> List<Text> {
-  var cells = row(name, [
+fn week_header(name: Str) -> List<Text> { row(name, week_columns) }
+
+fn week_cells(blend: Blend, style: Style) -> List<Text> {
+  [
     style.number(blend.uncovered()),
     style.number(blend.weighted(Forecast.uncovered_days)),
     style.chance(blend.weighted(Forecast.all_covered)),
-  ])
+  ]
+}
 
+fn week_row(name: Str, blend: Blend, is_best: Bool, style: Style) -> List<Text> {
+  var cells = row(name, week_cells(blend, style))
   if is_best { cells.push("best") }
   cells
 }
@@ -180,4 +184,32 @@ pub fn starts_compared(without: Blend, choice: Choice, length: Length, style: St
 
   title = "One extra {length}-day block (rule: {without.rule.name})"
   section(title, week_header("Start"), rows) + "{advice}\n"
+}
+
+// Every row is under the same rule and the same start, which were picked for all the scenarios.
+pub fn by_scenario(scenarios: [Scenario], without: Blend, starts: Choice, style: Style) -> Text {
+  helps = starts.improves_on(without)
+  var rows = List<List<Text>>()
+  for at, scenario in scenarios {
+    name = scenario.name else panic("a declared scenario has a name")
+    with_extra = if helps { starts.winner().given(at).uncovered() } else { none }
+    rows.push(scenario_row(name, scenario.chance, without.given(at), with_extra, style))
+  }
+
+  with_extra = if helps { starts.winner().uncovered() } else { none }
+  rows.push(scenario_row("All", Fraction(1), without, with_extra, style))
+  header = row("Scenario", ["Chance", "Openings"]) + week_columns + ["With extra block"]
+  section("By scenario (rule: {without.rule.name})", header, rows)
+}
+
+fn scenario_row(
+  name: Str,
+  chance: Fraction,
+  blend: Blend,
+  with_extra: Fraction?,
+  style: Style,
+) -> List<Text> {
+  row(name, [style.chance(chance), style.number(week_trips(blend).expected_openings())])
+    + week_cells(blend, style)
+    + [if with_extra is some(uncovered) { style.number(uncovered) } else { "-" }]
 }

@@ -40,6 +40,8 @@ pub fn WholePlan.certain(take plan: Plan) -> WholePlan {
   WholePlan { usual: plan, scenarios: [only] }
 }
 
+pub fn WholePlan.has_scenario_lines(self) -> Bool { @scenarios.any(each => each.name is not none) }
+
 // Returns the plan that holds if this scenario happens.
 pub fn WholePlan.plan_in(self, scenario: Scenario) -> Plan {
   claim result.blocks == @usual.blocks
