@@ -3,7 +3,7 @@ import io
 import system
 import ./blend { Blend }
 import ./choice { compare_rules, compare_starts }
-import ./parse { parse_plan }
+import ./parse { parse_plan, undeclared }
 import ./report { Style }
 import ./rules { Rule }
 import ./scenario { WholePlan }
@@ -12,15 +12,21 @@ import ./week { Length }
 
 // Computes the exact odds that standby crew can cover a week's trips. A plan has lines such as
 // "block Mon 5-day x2" for two people's standby, and "trips Mon-Fri 3-day 70% 25% 5%" for the
-// chances that 0, 1 or 2 such trips open on each of those days.
+// chances that 0, 1 or 2 such trips open on each of those days. For a week that may bring a storm,
+// add "scenario calm 80%" and "scenario storm 20%". Exactly one happens, for the whole week, and
+// "trips Thu-Fri 3-day 10% 40% 50% in storm" replaces the usual odds in that one. The report
+// weights the scenarios by their chances, and picks one rule and one start for all of them.
 data Options {
   plan: cli.FileOrDash,  // the plan's file, or - for standard input
   rule: Rule?,           // the rule to report on, in place of the best
   extra: Length?,        // days in the extra block (the longest block or trip by default)
+  scenario: Text?,       // report as if this scenario were certain
   exact: Bool,           // print fractions in place of rounded numbers
 }
 
-Options is cli.Cli { plan as "PLAN", rule as "--rule", extra as "--extra DAYS" }
+Options is cli.Cli {
+  plan as "PLAN", rule as "--rule", extra as "--extra DAYS", scenario as "--scenario NAME"
+}
 
 // The report is on the rule that was named, or else on the best.
 spec fn is_reported(forecast: Blend, plan: WholePlan, rule: Rule?) -> Bool {
@@ -80,7 +86,12 @@ fn main() -> u8 {
   options = cli.read<Options>("standby") catch e { return cli.report(e) }
   bytes = io.reader_or_stdin(options.plan.path()).read_all() catch e { return refuse("{e}") }
   text = bytes.utf8() else return refuse("the plan isn't UTF-8 text")
-  plan = parse_plan(text) catch e { return refuse(e.message) }
+  whole = parse_plan(text) catch e { return refuse(e.message) }
+  plan = match options.scenario {
+    some(name) => whole.only(name) else return refuse(undeclared(name).message)
+    none => whole
+  }
+
   style = if options.exact { Style.exact } else { :rounded }
   extra = options.extra else plan.usual.longest()
   output = full_report(plan, options.rule, extra, style) catch TooBig {} {

@@ -336,6 +336,34 @@ test "a whole report in which only one scenario has the longest trip" with scena
   expect_report("", calm_or_charter, calm_or_charter_report)
 }
 
+const only_storm_report: [u8] = embed "../test/reports/only-storm.txt"
+
+test "--scenario reports one scenario, with its own best rule and start" with scenarios {
+  expect_report("--extra 3 --scenario storm", calm_or_storm, only_storm_report)
+}
+
+const only_calm_report: [u8] = embed "../test/reports/only-calm.txt"
+
+test "--scenario keeps the whole plan's lengths and longest trip" with scenarios {
+  expect_report("--scenario calm", calm_or_charter, only_calm_report)
+}
+
+test "--scenario needs a declared name, and no mistake in any scenario" with scenarios {
+  with_tool(() => {
+    expect run_command("- --scenario flu", input: each(calm_or_storm, two_people))
+      == CommandResult {
+        exit_code: 2,
+        stderr: "standby: the plan doesn't declare a scenario \"flu\"\n",
+      }
+
+    expect run_command("- --scenario calm", input: "{calm_or_storm}\ntrips Thu 2-day 1 in storm")
+      == CommandResult {
+        exit_code: 2,
+        stderr: "standby: line 11: Thu already has odds for 2-day trips in storm\n",
+      }
+  })
+}
+
 test "each start is tried for the extra block" with scenarios {
   // A block from Tuesday ends too soon for Wednesday's trip, and one from Thursday starts too late.
   plan = "trips Mon 1-day 3/4 1/4\ntrips Wed 2-day 1/2 1/2\ntrips Thu 1-day 4/5 1/5"

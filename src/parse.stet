@@ -40,7 +40,7 @@ fn Mistake.on_line(self, number: Int) -> Mistake {
   Mistake { message: "line {number}: {@message}" }
 }
 
-fn undeclared(name: Str) -> Mistake {
+pub fn undeclared(name: Str) -> Mistake {
   Mistake { message: "the plan doesn't declare a scenario \"{name}\"" }
 }
 

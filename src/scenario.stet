@@ -64,6 +64,19 @@ fn replaced(usual: [Demand], own: [Demand]) -> List<Demand> {
   usual.filter(demand => not own.any(other => other.length == demand.length)) + own
 }
 
+// Returns the plan as if the scenario with this name were certain, or none if there isn't one.
+pub fn WholePlan.only(self, name: Str) -> WholePlan? {
+  claim (result is none) == every scenario in @scenarios { scenario.name != name }
+  claim if result is some(alone) {
+    alone.scenarios.size == 1 and any scenario in @scenarios {
+      scenario.name == name and alone.plan_in(alone.scenarios[0]) == @plan_in(scenario)
+    }
+  }
+
+  scenario = try @scenarios.first_where(each => each.name == name)
+  WholePlan.certain(@plan_in(scenario))
+}
+
 // Returns the plan with one more person on standby, in every scenario.
 pub fn WholePlan.with_block(self, start: Day, length: Length) -> WholePlan {
   claim result.scenarios == @scenarios
