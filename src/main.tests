@@ -1,6 +1,8 @@
 // These tests run the real main on a simulated machine.
 import server/scenarios { CommandResult, run_command, write_file }
-import ./model { Block, BlockLength, Blocks, BusyWeek, Draw, Draws, busy_base, usable }
+import ./model {
+  Block, BlockLength, Blocks, BusyWeek, Draw, Draws, Scenario, SmallDraw, busy_base, usable,
+}
 import ./model_report { plan_text, tables }
 
 // This is small enough to work out by hand. Giving Monday's trip to the person with three days
@@ -36,17 +38,26 @@ fn four_places(top: Int, bottom: Int) -> Text {
   "{units / 10_000}.{(units % 10_000).zero_pad(4)}"
 }
 
-fn expect_as_in_model(blocks: [Block], draws: [Draw], rule: Rule?, extra: BlockLength?) {
+fn expect_as_in_model(
+  blocks: [Block],
+  draws: [Draw],
+  rule: Rule?,
+  extra: BlockLength?,
+  declared: List<Scenario> = [],
+  only: Scenario? = none,
+) {
   var arguments = "- --exact"
   if rule is some(named) { arguments.add(" --rule {named.name}") }
   if extra is some(days) { arguments.add(" --extra {days}") }
-  outcome = run_command(arguments, input: plan_text(blocks, draws))
-  expect outcome.exit_code == if draws.is_empty() { 2 } else { 0 }
-  if draws.is_empty() { return }
+  if only is some(scenario) { arguments.add(" --scenario {scenario.name}") }
+  outcome = run_command(arguments, input: plan_text(blocks, draws, declared))
+  has_no_trips = draws.is_empty() and declared.all(scenario => scenario.draws.is_empty())
+  expect outcome.exit_code == if has_no_trips { 2 } else { 0 }
+  if has_no_trips { return }
 
   var printed = outcome.stdout.split_text("\n\n").map(section => squeezed(section))
   printed[0].truncate(6)  // The rules' summaries come after their table.
-  expect printed == tables(blocks, draws, rule?.name, extra)
+  expect printed == tables(blocks, draws, rule?.name, extra, declared, only)
 }
 
 test "every table is the one that the model gives" (
@@ -61,6 +72,52 @@ test "every table is the one that the model gives" (
 test "so it is at a busy base" (week: BusyWeek, rule: Rule?, extra: BlockLength?) with scenarios {
   (blocks, draws) = busy_base(week)
   with_tool(() => expect_as_in_model(blocks, draws, rule, extra))
+}
+
+type UpToThree = Int where 1 <= it <= 3
+
+// Each line says which of three scenarios it's in. One that's in none of the plan's has no `in`.
+type Lines = List<(SmallDraw, [Bool; 3])> where it.size <= 6
+
+test "so it is with scenarios, together and one at a time" (
+  blocks: Blocks,
+  lines: Lines,
+  shares: [UpToThree; 3],
+  count: UpToThree,
+  rule: Rule?,
+  extra: BlockLength?,
+) with scenarios {
+  usual = usable(lines.filter(line => not line.1[..count].has(true)).map(line => line.0))
+  declared = List.filled_by(count, at => {
+    draws = usable(lines.filter(line => line.1[at]).map(line => line.0))
+    Scenario { name: ["storm", "calm", "flu"][at], share: shares[at], draws }
+  })
+
+  with_tool(() => {
+    expect_as_in_model(blocks, usual, rule, extra, declared)
+    for only in declared {
+      expect_as_in_model(blocks, usual, rule, extra, declared, only)
+    }
+  })
+}
+
+test "so it is at a busy base, where a storm replaces the odds of some days" (
+  week: BusyWeek,
+  storm: BusyWeek,
+  is_stormy: [Bool; 7],
+  share: UpToThree,
+) with scenarios {
+  (blocks, usual) = busy_base(week)
+  declared: List<Scenario> = [
+    Scenario { name: "calm", share: 2, draws: [] },
+    Scenario {
+      name: "storm",
+      share,
+      draws: busy_base(storm).1.filter(draw => is_stormy[draw.day]),
+    },
+  ]
+
+  with_tool(() => expect_as_in_model(blocks, usual, none, none, declared))
 }
 
 // Reads a cell of the exact report, such as "3/8" or "2".

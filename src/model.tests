@@ -95,6 +95,36 @@ pub fn all_weeks(blocks: [Block], draws: [Draw], rule: Str) -> List<Week> {
   weeks
 }
 
+// It happens in proportion to `share`. `draws` are its lines with `in`.
+pub data Scenario { name: Text, share: Int, draws: List<Draw> }
+
+// Lists every week of every scenario. Each scenario's weeks have its share of the whole weight.
+pub fn all_weeks_in(
+  scenarios: [Scenario],
+  blocks: [Block],
+  usual: [Draw],
+  rule: Str,
+) -> List<Week> {
+  if scenarios.is_empty() { return all_weeks(blocks, usual, rule) }
+  by_scenario = scenarios.map(scenario => {
+    var odds = Map<(Int, Int), Draw>()
+    for draw in usual + scenario.draws { odds[(draw.day, draw.length)] = draw }
+    all_weeks(blocks, odds.values(), rule)
+  })
+
+  totals = by_scenario.map(weeks => weighted_sum(weeks, _ => 1))
+  var common = 1
+  for total in totals { common *= total / total.gcd(common) }
+
+  var all = List<Week>()
+  for at, weeks in by_scenario {
+    factor = scenarios[at].share * (common / totals[at])
+    for week in weeks { all.push(Week { ..week, weight: week.weight * factor }) }
+  }
+
+  all
+}
+
 fn Week.play(edit self, rule: Str) {
   order = if rule == "shortest" { 1 } else { -1 }
   for trip in @opened.sorted_by(each => (each.day, order * each.length)) {

@@ -1,49 +1,85 @@
 // Writes a plan for the model's blocks and draws, and the tables that `--exact` should print for
 // it. Like the model, it shares no code with the program.
 import ./model {
-  Block, BlockLength, Draw, Trip, Week, all_weeks, average, lowest_terms, weighted_sum,
+  Block, BlockLength, Draw, Scenario, Trip, Week, all_weeks_in, average, lowest_terms, weighted_sum,
 }
 
 const days: [Str; 7] = ["Mon", "Tue", "Wed", "Thu", "Fri", "Sat", "Sun"]
 const rules: [Str; 4] = ["tightest", "roomiest", "matching", "shortest"]
 
-pub fn plan_text(blocks: [Block], draws: [Draw]) -> Text {
+pub fn plan_text(blocks: [Block], draws: [Draw], scenarios: [Scenario] = []) -> Text {
   var text = ""
   for block in blocks {
     text.add("block {days[block.start]} {block.days}-day x{block.people}\n")
   }
 
-  for draw in draws {
-    chances = draw.shares.map(share => "{share}/{draw.shares.sum()}").join(" ")
-    text.add("trips {days[draw.day]} {draw.length}-day {chances}\n")
+  for draw in draws { text.add("{trips_line(draw)}\n") }
+  for scenario in scenarios {
+    for draw in scenario.draws { text.add("{trips_line(draw)} in {scenario.name}\n") }
+    text.add("scenario {scenario.name} {scenario.share}/{scenarios.sum(each => each.share)}\n")
   }
 
   text
 }
 
+fn trips_line(draw: Draw) -> Text {
+  chances = draw.shares.map(share => "{share}/{draw.shares.sum()}").join(" ")
+  "trips {days[draw.day]} {draw.length}-day {chances}"
+}
+
 // Returns each table's lines, with single spaces in them. The rules' summaries are left out.
+// `only` is the scenario that `--scenario` names.
 pub fn tables(
   blocks: [Block],
   draws: [Draw],
   named: Str?,
   extra: BlockLength?,
+  declared: List<Scenario>,
+  only: Scenario?,
 ) -> List<List<Text>> {
-  by_rule = rules.map(rule => all_weeks(blocks, draws, rule))
+  scenarios: List<Scenario> = if only is some(certain) { [certain] } else { declared }
+  by_rule = rules.map(rule => all_weeks_in(scenarios, blocks, draws, rule))
   best = by_rule.find_min_by(weeks => loss(weeks)) else panic("there are rules")
   rule = named else rules[best]
-  weeks = all_weeks(blocks, draws, rule)
-  lengths = Set.of(draws.map(draw => Int(draw.length))).keys().sorted()
+  weeks = all_weeks_in(scenarios, blocks, draws, rule)
+  lines = draws + declared.flat_map(scenario => scenario.draws)
+  lengths = Set.of(lines.map(draw => Int(draw.length))).keys().sorted()
   longest_trip = lengths.max() else panic("a plan has trips")
   longest = (blocks.map(block => Int(block.days)) + lengths).max() else panic("a plan has trips")
+  length = extra else longest
+  with_extra = List.filled_by(7, start => blocks + [Block { start, days: length, people: 1 }])
+  by_start = with_extra.map(more => all_weeks_in(scenarios, more, draws, rule))
 
-  [
+  var all: List<List<Text>> = [
     rules_table(by_rule, loss(by_rule[best])),
     trips_table(weeks, rule),
     shares_table(weeks, lengths),
     people_table(weeks, blocks.any(block => block.days > 7), longest_trip),
     mornings_table(weeks, lengths),
-    starts_table(blocks, draws, rule, extra else longest),
+    starts_table(weeks, by_start, rule, length),
   ]
+
+  if declared.is_empty() or only is not none { return all }
+  advised = recommended(weeks, by_start)
+  var last: List<Text> = [
+    "By scenario (rule: {rule})",
+    "Scenario Chance Openings {week_header} With extra block",
+  ]
+
+  for scenario in declared {
+    chance = lowest_terms(scenario.share, declared.sum(each => each.share))
+    own = all_weeks_in([scenario], blocks, draws, rule)
+    helped = advised.map(start => all_weeks_in([scenario], with_extra[start], draws, rule))
+    last.push(scenario_row("{scenario.name} {chance}", own, helped))
+  }
+
+  last.push(scenario_row("All 1", weeks, advised.map(start => by_start[start])))
+  all + [last]
+}
+
+fn scenario_row(name_and_chance: Str, weeks: [Week], with_extra: List<Week>?) -> Text {
+  row = week_row("{name_and_chance} {average(weeks, week => week.opened.size)}", weeks, false)
+  "{row} {with_extra.map(helped => uncovered(helped)) else "-"}"
 }
 
 // The weights add up to the same for any blocks and rule, so these can be compared.
@@ -140,23 +176,22 @@ fn mornings_table(weeks: [Week], lengths: [Int]) -> List<Text> {
   ["Chance each morning that somebody can take a trip", length_header(lengths)] + body
 }
 
-fn starts_table(blocks: [Block], draws: [Draw], rule: Str, length: BlockLength) -> List<Text> {
-  without = all_weeks(blocks, draws, rule)
-  by_start = List.filled_by(7, start => {
-    all_weeks(blocks + [Block { start, days: length, people: 1 }], draws, rule)
-  })
-
+fn recommended(without: [Week], by_start: [List<Week>]) -> Int? {
   best = by_start.find_min_by(weeks => loss(weeks)) else panic("there are starts")
-  least = loss(by_start[best])
-  helps = least < loss(without)
+  if loss(by_start[best]) < loss(without) { best } else { none }
+}
+
+fn starts_table(without: [Week], by_start: [List<Week>], rule: Str, length: Int) -> List<Text> {
+  advised = recommended(without, by_start)
+  least = advised.map(start => loss(by_start[start]))
   var lines: List<Text> = ["One extra {length}-day block (rule: {rule})", "Start {week_header}"]
   lines.push(week_row("None", without, false))
   for start, weeks in by_start {
-    lines.push(week_row(days[start], weeks, helps and loss(weeks) == least))
+    lines.push(week_row(days[start], weeks, least == loss(weeks)))
   }
 
   lines.push(
-    if helps {
+    if advised is some(best) {
       "Start it on {days[best]}: expected uncovered trips fall from {uncovered(without)} to {uncovered(by_start[best])}."
     } else {
       "No start leaves fewer trips uncovered."
