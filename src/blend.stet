@@ -26,6 +26,11 @@ pub fn Blend.new(plan: WholePlan, rule: Rule, limit: StateLimit = max_states) ->
     }
   }
 
+  // It's refused only if some scenario would be on its own.
+  claim if fails {
+    any scenario in plan.scenarios { Forecast(plan.plan_in(scenario), rule, limit) fails }
+  }
+
   var parts = List<Part>()
   for scenario in plan.scenarios {
     forecast = Forecast(plan.plan_in(scenario), rule, limit)
@@ -38,41 +43,49 @@ pub fn Blend.new(plan: WholePlan, rule: Rule, limit: StateLimit = max_states) ->
 // Returns the week as if the scenario at `at` were certain.
 pub fn Blend.given(self, at: Size) -> Blend {
   require at < @parts.size
+  claim result.rule == @rule and result.parts.size == 1
+  claim result.parts[0].chance.value() == Ratio(1, 1)
+  claim identical(result.parts[0].forecast, @parts[at].forecast)
 
   Blend { rule: @rule, parts: [Part { chance: Fraction(1), forecast: @parts[at].forecast }] }
 }
 
 // Whether it's the sum of a term for each scenario, which is its chance times its own number.
-spec fn Blend.adds_up_to(self, sum: Fraction, number: fn(Forecast) -> Fraction) -> Bool {
+spec fn Blend.adds_up_to(self, sum: Ratio, number: fn(Forecast) -> Ratio) -> Bool {
   every terms: List<Ratio> {
     are_right = terms.size == @parts.size and every at, part in @parts {
-      terms[at] == part.chance.value().times(number(part.forecast).value())
+      terms[at] == part.chance.value().times(number(part.forecast))
     }
 
-    if are_right { sum.value().equals(Ratio.sum(terms)) }
+    if are_right { sum.equals(Ratio.sum(terms)) }
   }
 }
 
 // Weights a chance or an expected number. It would be wrong for a share, which needs `trips`.
 pub fn Blend.weighted(self, number: fn(Forecast) -> Fraction) -> Fraction {
-  claim @adds_up_to(result, number)
+  claim @adds_up_to(result.value(), week => number(week).value())
+
+  // What can happen in any scenario, however rare, is never made out to be impossible.
+  claim every part in @parts {
+    if part.chance.top.value() > 0 and number(part.forecast).top.value() > 0 {
+      result.top.value() > 0
+    }
+  }
 
   Fraction.sum(@parts.map(part => part.chance.mul(number(part.forecast))))
 }
 
 // Weights the openings, and the covered and uncovered trips.
 pub fn Blend.trips(self, tally: fn(Forecast) -> Tally) -> Tally {
-  claim result.opened()
-    .equals(Ratio.sum(@parts.map(part => part.chance.value().times(tally(part.forecast).opened()))))
-  claim result.lost()
-    .equals(Ratio.sum(@parts.map(part => part.chance.value().times(tally(part.forecast).lost()))))
+  claim @adds_up_to(result.opened(), week => tally(week).opened())
+  claim @adds_up_to(result.lost(), week => tally(week).lost())
 
   Tally.sum(@parts.map(part => tally(part.forecast).weighted(part.chance)))
 }
 
 // Returns the expected number of uncovered trips in the week.
 pub fn Blend.uncovered(self) -> Fraction {
-  claim @adds_up_to(result, Forecast.uncovered)
+  claim @adds_up_to(result.value(), week => week.uncovered().value())
 
   @weighted(Forecast.uncovered)
 }

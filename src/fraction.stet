@@ -47,6 +47,9 @@ pub fn Fraction.add(self, other: Fraction) -> Fraction {
 
 pub fn Fraction.sum(fractions: [Fraction]) -> Fraction {
   claim result.value().equals(Ratio.sum(fractions.map(fraction => fraction.value())))
+  claim every fraction in fractions {
+    if fraction.top.value() > 0 { result.top.value() > 0 }
+  }
 
   var sum = Fraction(0)
   for done, fraction in fractions {

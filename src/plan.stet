@@ -11,7 +11,15 @@ pub type Days = List<List<Demand>> where it.size == days_in_week
 
 pub fn no_trips() -> Days { List.filled(days_in_week, List<Demand>()) }
 
+pub spec fn has_lengths_of(lengths: [Length], days: Days) -> Bool {
+  every demands in days {
+    every demand in demands { lengths.has(demand.length) }
+  }
+}
+
 pub fn lengths_in(days: Days) -> List<Length> {
+  claim has_lengths_of(result, days)
+
   days.flat_map(demands => demands.map(demand => demand.length))
 }
 

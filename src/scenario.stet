@@ -2,7 +2,7 @@
 import ./crew { Group }
 import ./fraction { Fraction }
 import ./odds { WrongTotal }
-import ./plan { Days, Demand, Plan, lengths_in, no_trips }
+import ./plan { Days, Demand, Plan, has_lengths_of, lengths_in, no_trips }
 import ./ratio { Ratio }
 import ./week { Day, Length, days_in_week }
 
@@ -17,6 +17,7 @@ pub spec fn total_chance(scenarios: [Scenario]) -> Ratio {
 // Exactly one of the scenarios happens. `usual` has the odds of the lines without `in`.
 pub type WholePlan { pub readonly usual: Plan, pub readonly scenarios: List<Scenario> }
   claim total_chance(@scenarios).equals(Ratio(1, 1))
+  claim every scenario in @scenarios { has_lengths_of(@usual.scenario_lengths, scenario.days) }
 
 pub fn WholePlan.new(blocks: [Group], days: Days, scenarios: [Scenario]) -> WholePlan {
   // The scenarios are refused if their chances don't add up to 1, and only then.
@@ -28,8 +29,14 @@ pub fn WholePlan.new(blocks: [Group], days: Days, scenarios: [Scenario]) -> Whol
   sum = Fraction.sum(scenarios.map(scenario => scenario.chance))
   if sum.compare(Fraction(1)) != 0 { fail WrongTotal { sum } }
 
-  scenario_lengths = Set.of(scenarios.flat_map(scenario => lengths_in(scenario.days))).keys()
-  WholePlan { usual: Plan { blocks, days, scenario_lengths }, scenarios }
+  var lengths = Set<Length>()
+  for done, scenario in scenarios {
+    invariant every earlier in scenarios[..done] { has_lengths_of(lengths.keys(), earlier.days) }
+
+    lengths.extend(lengths_in(scenario.days))
+  }
+
+  WholePlan { usual: Plan { blocks, days, scenario_lengths: lengths.keys() }, scenarios }
 }
 
 // A week in which this plan is sure to hold.
@@ -44,7 +51,7 @@ pub fn WholePlan.has_scenario_lines(self) -> Bool { @scenarios.any(each => each.
 
 // Returns the plan that holds if this scenario happens.
 pub fn WholePlan.plan_in(self, scenario: Scenario) -> Plan {
-  claim result.blocks == @usual.blocks
+  claim result.blocks == @usual.blocks and result.scenario_lengths == @usual.scenario_lengths
 
   // It has the scenario's own odds, and the usual ones for each other day and length.
   claim every day: Day, demand: Demand {
@@ -60,6 +67,17 @@ pub fn WholePlan.plan_in(self, scenario: Scenario) -> Plan {
   Plan { ..@usual, days }
 }
 
+// The mornings of different scenarios can be added up, since all count the same people together.
+pub proof fn scenarios_share_the_longest_trip(plan: WholePlan, scenario: Scenario) {
+  require plan.scenarios.has(scenario)
+  claim plan.plan_in(scenario).merged_from() == plan.usual.merged_from()
+
+  own = plan.plan_in(scenario)
+  prove every length: Int {
+    own.has_trips_up_to(length) == plan.usual.has_trips_up_to(length)
+  }
+}
+
 fn replaced(usual: [Demand], own: [Demand]) -> List<Demand> {
   usual.filter(demand => not own.any(other => other.length == demand.length)) + own
 }
@@ -68,8 +86,8 @@ fn replaced(usual: [Demand], own: [Demand]) -> List<Demand> {
 pub fn WholePlan.only(self, name: Str) -> WholePlan? {
   claim (result is none) == every scenario in @scenarios { scenario.name != name }
   claim if result is some(alone) {
-    alone.scenarios.size == 1 and any scenario in @scenarios {
-      scenario.name == name and alone.plan_in(alone.scenarios[0]) == @plan_in(scenario)
+    any scenario in @scenarios {
+      scenario.name == name and identical(alone, WholePlan.certain(@plan_in(scenario)))
     }
   }
 
