@@ -53,6 +53,7 @@ pub fn Fraction.sum(fractions: [Fraction]) -> Fraction {
 
   var sum = Fraction(0)
   for done, fraction in fractions {
+    // The sum is that of the fractions so far.
     invariant sum.value().equals(Ratio.sum(fractions[..done].map(each => each.value())))
 
     spec before = sum
