@@ -6,6 +6,7 @@ days left can't take a three-day trip, and whoever is sent out today is gone unt
     stet build -o standby
     ./standby examples/small-base.txt
     ./standby examples/small-base.txt --rule roomiest --extra 3 --exact
+    ./standby examples/storm.txt --scenario storm
 
 The report compares four assignment rules. For the best one, or the one that `--rule` names, it gives
 the uncovered trips by day, the share covered by length, how many people are free each morning with
@@ -29,7 +30,7 @@ Name a file, or `-` for standard input. A plan with a mistake is refused, with e
 
 The week runs from Monday to Sunday. For a block that began last week, give the first day on which
 the person is free, and the days that they have left then. Each day and each length is taken to be
-independent of the others. NOTES.md has the other assumptions.
+independent of the others, within a scenario. NOTES.md has the other assumptions.
 
 If any block has more than 7 days, the table of days left has one column, such as `5+ left`, for
 everybody who has more days than the plan's longest trip.
@@ -40,6 +41,36 @@ everybody who has more days than the plan's longest trip.
 | roomiest | the longest trip | the most days left |
 | matching | the longest trip | exactly enough days, or else the most |
 | shortest | the shortest trip | the fewest days left that are enough |
+
+## Scenarios
+Standby is for bad weeks, when many trips open for days running. Blending a storm into each line's
+odds hides that pile-up, so give the storm its own scenario, as examples/storm.txt does.
+
+    scenario calm 80%
+    scenario storm 20%
+    trips Mon-Sun 1-day 60% 30% 10%
+    trips Mon-Sun 2-day 70% 30%
+    trips Thu-Fri 2-day 10% 40% 50% in storm
+
+Exactly one scenario happens, for the whole week, and the blocks are the same in all. A name is a
+letter from a to z, and then any such letters, digits or hyphens. Each chance is above 0, and they
+have to add up to 100%. A line that ends in `in storm`, or `in storm,flu`, gives the odds for its days
+and length in those scenarios. A line without `in` holds everywhere else. Lines come in any order.
+
+The report weights each chance and expected number by the scenarios' chances, and a share covered is
+weighted covered trips over weighted openings. You commit before you know the weather, so it picks
+one rule and one start for all scenarios. Its last table has the week's numbers if each one happens.
+"With extra block" is the uncovered trips under the recommended start, or `-` if there's none.
+
+    By scenario (rule: shortest)
+    Scenario   Chance  Openings  Uncovered trips  Uncovered trip days  Chance all covered  With extra block
+    calm       80.00%    5.6000           0.0180               0.0360              98.21%            0.0000
+    storm      20.00%    7.8000           0.1656               0.3313              85.22%            0.0150
+    All       100.00%    6.0400           0.0475               0.0951              95.61%            0.0030
+
+`--scenario storm` reports as if the storm were certain, with its own best rule and start, and without
+that table. The length columns, the longest trip and the extra block's default length are still the
+whole plan's, and the whole plan is still checked for mistakes.
 
 ## How big a base can be
 The program keeps every *state* that the crew could be in: how many people are back on each day, for
@@ -60,8 +91,13 @@ Long blocks are cheap only if they still have more days than the longest trip on
 trip can make a small base too big. The limit counts states and not bytes, so a plan with very many
 different blocks, or very long fractions, can take more memory than this.
 
+The limit applies to each scenario separately. One that passes it refuses the plan, but with
+`--scenario` only the named one counts. A run takes the time of its scenarios added up, and the
+memory of the largest, plus about 0.1 MB for each scenario's results.
+
 ## What's proved
-These hold for every plan that has been read, and isn't refused as too big.
+These hold for every plan that has been read, and isn't refused as too big. A *forecast* is one
+scenario's week under one rule, and a plan with no scenario lines is one scenario at 100%.
 
 - A forecast's numbers are exactly those that you'd get by playing out every possible week, person
   by person, with a diary for each. That covers each day's expected covered and uncovered trips of
@@ -82,10 +118,16 @@ These hold for every plan that has been read, and isn't refused as too big.
   states are kept from one length of trip to the next than the limit allows.
 - Under a given rule, the numbers for a day are the same whatever the odds for later days are. A
   longer trip on a later day can only change who is counted together.
-- No other rule of the four, and no other start under the reported rule, leaves fewer uncovered
-  trips in the week than the one that's picked. A tie goes to the first.
-- The first table is given all four rules' forecasts. The others are given the forecast of the rule
-  that `--rule` names, or else of the best, and the extra block is tried under that same rule.
+- A scenario has the plan's blocks, its own odds where it gives them, and the usual odds for every
+  other day and length. All scenarios count the same people together. Their chances are refused for
+  their total if it isn't 1, and only then.
+- A weighted number is exactly the sum of each scenario's own number times its chance, with the same
+  rule and the same extra block in all. Weighted covered and uncovered trips add up to the weighted
+  openings. If any scenario, however rare, can lose a trip, the week's weighted loss isn't 0.
+- No other rule of the four, and no other start under the reported rule, leaves fewer weighted
+  uncovered trips in the week than the one that's picked. A tie goes to the first.
+- The first table is given every scenario's forecast under all four rules. The others are given those
+  of the rule that `--rule` names, or else of the best, and the extra block is tried under that rule.
 - A fraction is rounded to the nearest last place, and a half goes up. The Covered column is the
   difference of two rounded numbers, so that its row adds up, and may be one off in the last place.
 
@@ -94,18 +136,17 @@ to the report. They don't say that a run finishes, fits in memory or is answered
 and src/history.stet define what playing out a week means, so read them as part of the claims.
 
 ## What's only tested
-Reading the plan and the options, which number goes in which cell, the shares covered, the extra
-block's default length and whether a start is recommended are tested by comparing every table of
-`--exact` with a separate person-by-person model. That's done on generated plans, both small ones and
-ones that are busy on all seven days.
-
+Reading the plan and the options, including `--scenario`, which columns appear, which number goes in
+which cell, the shares covered, the extra block's default length and whether a start is recommended
+are tested by comparing every table of `--exact` with a separate person-by-person model. That's done
+on generated plans with up to three scenarios, both small ones and ones that are busy on all seven days.
 Generated tests also check that a plan means the same with any day names, ranges, notation for
 chances and line ends, that every cell of the usual report is the exact one rounded, that the advice
 shows a true fall, and that the total in a refused line's message is exact.
 
 That a plan is refused only past the limit is tested with small limits. test/too_big.sh checks the
-refusal at the real one, and slow/one_gigabyte.sh that a base of 1 GB is answered. Memory was measured
-by hand.
+refusal at the real one, test/too_big_storm.sh that one scenario is enough to cause it, and
+slow/one_gigabyte.sh that a base of 1 GB is answered. Time and memory were measured by hand.
 
 The other messages for mistakes, the rules' summaries and the spacing of the tables are tested by
 examples. That a denominator divides exactly when it's reduced is checked on every call.

@@ -15,6 +15,7 @@ const two_people = """
   """
 
 const small_base: [u8] = embed "../examples/small-base.txt"
+const stormy_base: [u8] = embed "../examples/storm.txt"
 
 fn with_tool(scene: fn()) { scenarios.run(main, autostart: false, scene) }
 
@@ -513,5 +514,15 @@ test "the README's example" with scenarios {
     expect report.ends_with(
       "Start it on Thu: expected uncovered trips fall from 0.2948 to 0.0814.\n"
     )
+  })
+}
+
+test "the README's example of scenarios" with scenarios {
+  with_tool(() => {
+    expect section_of("", stormy_base.utf8_lossy(), "By scenario")[2..] == [
+      "calm 80.00% 5.6000 0.0180 0.0360 98.21% 0.0000",
+      "storm 20.00% 7.8000 0.1656 0.3313 85.22% 0.0150",
+      "All 100.00% 6.0400 0.0475 0.0951 95.61% 0.0030",
+    ]
   })
 }
