@@ -123,7 +123,7 @@ scenario's week under one rule, and a plan with no scenario lines is one scenari
   their total if it isn't 1, and only then.
 - A weighted number is exactly the sum of each scenario's own number times its chance, with the same
   rule and the same extra block in all. Weighted covered and uncovered trips add up to the weighted
-  openings. If any scenario, however rare, can lose a trip, the week's weighted loss isn't 0.
+  openings. If a scenario with any chance above 0 can lose a trip, the weighted loss isn't 0.
 - No other rule of the four, and no other start under the reported rule, leaves fewer weighted
   uncovered trips in the week than the one that's picked. A tie goes to the first.
 - The first table is given every scenario's forecast under all four rules. The others are given those
