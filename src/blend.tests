@@ -1,10 +1,9 @@
-import ./crew { Group }
+import ./block { Block }
 import ./forecast { total }
 import ./odds { Odds }
 import ./plan { Days, Demand, no_trips }
 import ./scenario { Scenario }
 import ./spread { TooBig }
-import ./week { Window }
 
 // Up to `most` 2-day trips open on Monday, and each number is as likely as the others.
 fn up_to(most: Size) -> Days {
@@ -14,7 +13,7 @@ fn up_to(most: Size) -> Days {
 }
 
 fn two_people(calm: Days, storm: Days) -> WholePlan {
-  WholePlan([Group { window: Window(0, 3), people: 2 }], no_trips(), [
+  WholePlan([Block(0, 3, 2)], no_trips(), [
     Scenario { name: "calm", chance: Fraction(3, 4), days: calm },
     Scenario { name: "storm", chance: Fraction(1, 4), days: storm },
   ])

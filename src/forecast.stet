@@ -1,18 +1,19 @@
 // Plays out a week under one rule, in every way that it could go.
 part proofs/forecast
 
-import ./crew { Crew, able }
+import ./block { free_for }
+import ./crew { Crew, Group, able }
 import ./fraction { Fraction }
 import ./history { History, Question, Subject, draw_of }
 import ./morning { Headcount, Morning }
 import ./odds { expected }
 import ./plan { Demand, Plan }
 import ./ratio { Ratio, sum_goes_on, sums_join }
-import ./roster { people_of }
+import ./roster { people_in, people_of }
 import ./rules { Rule }
 import ./spread { Spread, StateLimit, max_states }
 import ./tally { Tally }
-import ./week { Day, Length, days_in_week }
+import ./week { Day, Length, days_in_week, max_length }
 
 // What happens to the trips of one length.
 pub data Outcome { length: Length, tally: Tally }
@@ -54,7 +55,7 @@ spec fn draws_on(today: Day, plan: Plan, rule: Rule) -> [history.Draw] {
 // The plan's people, and all that's drawn before `today`.
 spec fn history_before(today: Int, plan: Plan, rule: Rule) -> History {
   if not (0 < today <= days_in_week) {
-    return History { people: people_of(plan.blocks), rule, draws: [] }
+    return History { people: people_in(plan.blocks), rule, draws: [] }
   }
 
   history_before(today - 1, plan, rule).then(draws_on(today - 1, plan, rule))
@@ -95,7 +96,7 @@ pub fn Forecast.new(plan: Plan, rule: Rule, limit: StateLimit = max_states) -> F
   }
 
   // Every number is what you'd get by playing out every possible week, person by person, with
-  // the blocks at their full lengths.
+  // the blocks at their full lengths and the booked trips in the diaries.
   claim if succeeds {
     every today: Day {
       result.days[today].is_exact(
@@ -108,17 +109,17 @@ pub fn Forecast.new(plan: Plan, rule: Rule, limit: StateLimit = max_states) -> F
   }
 
   shortened = plan.shortened()
-  crew = Crew(shortened.blocks)
-  proof roster.groups_count_their_people(shortened.blocks)
+  crew = Crew(shortened)
+  proof roster.groups_count_their_people(shortened)
   proof roster.groups_count_their_people(crew.groups)
   var spread = Spread.certain(crew, limit), days = List<DayForecast>()
-  for today, demands in shortened.days {
-    invariant spread.follows(history_before(today, shortened, rule), today - 1)
+  for today, demands in plan.days {
+    invariant spread.follows(counted_before(today, shortened, plan, rule), today - 1)
     invariant every day in 0..today {
       days[day].is_exact(
-        history_before(day, shortened, rule),
+        counted_before(day, shortened, plan, rule),
         day,
-        draws_on(day, shortened, rule),
+        draws_on(day, plan, rule),
         none,
       )
     }
@@ -134,9 +135,7 @@ pub fn Forecast.new(plan: Plan, rule: Rule, limit: StateLimit = max_states) -> F
       plan.merged_from(),
     )
   } by {
-    if plan.merged_from() is some(from) {
-      shortening_keeps_exact(days[today], plan, shortened, rule, today, from)
-    }
+    shortening_keeps_exact(days[today], plan, shortened, rule, today, plan.merged_from())
   }
 
   Forecast { rule, merged_from: plan.merged_from(), days }

@@ -1,10 +1,9 @@
-import ./crew { Group }
+import ./block
 import ./model {
   Block, Blocks, BusyDay, BusyWeek, Draw, Draws, SmallDay, Trip, all_weeks, average, busy_base,
   usable,
 }
 import ./odds { Odds }
-import ./week { Window, max_length }
 
 fn plan_of(blocks: [Block], draws: [Draw]) -> Plan {
   var days = List.filled(7, List<Demand>())
@@ -13,8 +12,7 @@ fn plan_of(blocks: [Block], draws: [Draw]) -> Plan {
     days[draw.day].push(Demand { length: draw.length, odds })
   }
 
-  groups = blocks.map(each => Group { window: Window(each.start, each.days), people: each.people })
-  Plan { blocks: groups, days }
+  Plan { blocks: blocks.map(each => block.Block(each.start, each.days, each.people)), days }
 }
 
 fn expect_as_in_model(blocks: [Block], draws: [Draw], rule: Rule) {
@@ -146,4 +144,14 @@ test "under any limit, a forecast is whole or refused" (
   }
 
   expect limited == Forecast(plan, rule)
+}
+
+test "a booked trip takes its days off standby, and isn't an opening" {
+  draws = List.filled_by(7, day => Draw { day, length: 1, shares: [1, 1] })
+  var plan = plan_of([Block { start: 0, days: 5, people: 1 }], draws)
+  plan.blocks[0].book(2, 2)
+  forecast = Forecast(plan, each(Rule.all))
+  expect forecast.days.map(day => day.morning.days_left()) == [[2], [1], [], [], [1], [], []]
+  expect total(forecast.outcomes()).expected_openings().exact_text() == "7/2"
+  expect forecast.uncovered().exact_text() == "2"
 }

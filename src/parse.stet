@@ -6,19 +6,19 @@
 //     trips Thu-Fri 3-day 10% 40% 50% in storm
 import big { Nat }
 import system
-import ./crew { Group }
+import ./block { Block }
 import ./fraction { Fraction, whole }
 import ./odds { Odds }
 import ./plan { Days, Demand, Plan, lengths_in, no_trips }
 import ./scenario { Scenario, WholePlan }
-import ./week { Day, Length, Window, day_named, day_names }
+import ./week { Day, Length, day_named, day_names }
 
 // What's wrong with a plan, in words for the scheduler.
 pub data Mistake { message: Text }
 
 // What the lines so far say. They come in any order, so a name may be used before it's declared.
 type Draft {
-  blocks: List<Group> = [],
+  blocks: List<Block> = [],
   usual: Days,
   declared: Map<Text, Fraction> = Map(),
   used: Map<Text, Use> = Map(),
@@ -106,12 +106,12 @@ fn expected(what: Str, found: Str) -> Mistake {
   Mistake { message: "expected {what}, but found \"{found}\"" }
 }
 
-fn parse_block(start: Str, length: Str, people: Str) -> Group {
-  Group {
-    window: Window(parse_day(start), parse_length(length)),
-    people: parse_count(people.strip_prefix("x"))
-      else fail expected("a number of people, such as x2", people),
-  }
+fn parse_block(start: Str, length: Str, people: Str) -> Block {
+  Block(parse_day(start), parse_length(length), parse_people(people))
+}
+
+fn parse_people(word: Str) -> Length {
+  parse_count(word.strip_prefix("x")) else fail expected("a number of people, such as x2", word)
 }
 
 fn Draft.declare(edit self, name: Str, chance_word: Str) {

@@ -1,7 +1,8 @@
 // What the scheduler supplies.
+import ./block { Block, free_for, stretches }
 import ./crew { Group, able }
 import ./odds { Odds }
-import ./week { Day, Length, Window, days_in_week, max_length }
+import ./week { Day, Length, days_in_week, max_length }
 
 // The trips of one length that may open on one day.
 pub data Demand { length: Length, odds: Odds }
@@ -25,14 +26,14 @@ pub fn lengths_in(days: Days) -> List<Length> {
 
 // The week in one scenario. `scenario_lengths` has the lengths that lines with `in` name, for any
 // scenario, so that all scenarios have the same columns and the same longest trip.
-pub data Plan { blocks: List<Group>, days: Days, scenario_lengths: List<Length> = [] }
+pub data Plan { blocks: List<Block>, days: Days, scenario_lengths: List<Length> = [] }
 
 // Returns the plan with one more person on standby.
 pub fn Plan.with_block(self, start: Day, length: Length) -> Plan {
   claim result.days == @days
-  claim result.blocks == @blocks + [Group { window: Window(start, length), people: 1 }]
+  claim result.blocks == @blocks + [Block(start, length)]
 
-  Plan { ..self, blocks: @blocks + [Group { window: Window(start, length), people: 1 }] }
+  Plan { ..self, blocks: @blocks + [Block(start, length)] }
 }
 
 spec fn Plan.has_long_block(self) -> Bool {
@@ -90,27 +91,27 @@ pub fn Plan.merged_from(self) -> Length? {
   if @longest_block() > days_in_week { Length.of(@longest_trip() + 1) } else { none }
 }
 
-// Returns the plan with each block cut off where it would leave `merged_from` days on Sunday. Those
-// who have that many can take any trip all week, and never fit one exactly, so they're
+// Returns the stretches of standby, each cut off where it would leave `merged_from` days on Sunday.
+// Those who have that many can take any trip all week, and never fit one exactly, so they're
 // interchangeable. One day fewer would make them an exact fit, which `matching` prefers.
-pub fn Plan.shortened(self) -> Plan {
-  claim result.days == @days
+pub fn Plan.shortened(self) -> List<Group> {
   claim if @merged_from() is some(from) {
-    every block in result.blocks { block.window.end < days_in_week + from }
+    every group in result { group.window.end < days_in_week + from }
   }
 
   // As many people can take a trip of up to `from` days, on any day of the week.
   claim if @merged_from() is some(from) {
     every day: Day, length: Length {
       if day + length < days_in_week + from {
-        able(result.blocks, day, length) == able(@blocks, day, length)
+        able(result, day, length) == free_for(@blocks, day, length)
       }
     }
   } else {
-    result == self
+    every day: Day, length: Length { able(result, day, length) == free_for(@blocks, day, length) }
   }
 
-  from = @merged_from() else return self
+  groups = stretches(@blocks)
+  from = @merged_from() else return groups
   end = days_in_week - 1 + from
-  Plan { ..self, blocks: @blocks.map(block => Group { ..block, window: block.window.until(end) }) }
+  groups.map(group => Group { ..group, window: group.window.until(end) })
 }

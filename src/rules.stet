@@ -2,7 +2,7 @@
 // about later days.
 import ./crew { Crew, able }
 import ./roster { Trip, are_alike, give, people_of }
-import ./week { Day, Length, Window }
+import ./week { Day, Length }
 
 pub table Rule | summary: Str {
   tightest     | "longest trip first, to the person with the fewest days left"
@@ -19,13 +19,13 @@ pub fn Rule.turn(self, length: Length) -> Int {
   }
 }
 
-// Whether the rule would rather take somebody from `a` than from `b`, for a trip that both can
-// hold, and that's over on the morning of `back`.
-pub spec fn Rule.prefers(self, a: Window, b: Window, back: Int) -> Bool {
+// Whether the rule would rather take somebody who is free until the morning of `a` than of `b`, for
+// a trip that both can take, and that's over on the morning of `back`.
+pub spec fn Rule.prefers(self, a: Int, b: Int, back: Int) -> Bool {
   match self {
-    :tightest | :shortest => a.end < b.end
-    :roomiest => a.end > b.end
-    :matching => b.end != back and (a.end == back or a.end > b.end)
+    :tightest | :shortest => a < b
+    :roomiest => a > b
+    :matching => b != back and (a == back or a > b)
   }
 }
 
@@ -51,7 +51,7 @@ fn Rule.choose(self, crew: Crew, today: Day, length: Length) -> Size? {
   claim if result is some(at) {
     every other in crew.groups {
       not (other.window.holds(today, length)
-        and @prefers(other.window, crew.groups[at].window, today + length))
+        and @prefers(other.window.end, crew.groups[at].window.end, today + length))
     }
   }
 
@@ -65,7 +65,7 @@ fn Rule.choose(self, crew: Crew, today: Day, length: Length) -> Size? {
     invariant every other in crew.groups[..at] {
       if other.window.holds(today, length) {
         best is some(chosen)
-          and not @prefers(other.window, crew.groups[chosen].window, today + length)
+          and not @prefers(other.window.end, crew.groups[chosen].window.end, today + length)
       }
     }
 
@@ -104,7 +104,7 @@ pub fn Rule.cover(self, edit crew: Crew, today: Day, length: Length) -> Bool {
   proof roster.groups_count_their_people(before)
   at = @choose(crew, today, length) else return false
   proof roster.best_group_is_preferred(before, self, trip, at)
-  proof roster.giving_takes_one_away(people_of(before), self, trip, before[at].window)
+  proof roster.giving_takes_one_away(people_of(before), self, trip, before[at].window.end)
   crew.assign(at, today, length)
   proof roster.groups_count_their_people(crew.groups)
   true

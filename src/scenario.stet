@@ -1,5 +1,5 @@
 // The scenarios that a week may bring, and the plan that holds in each.
-import ./crew { Group }
+import ./block { Block }
 import ./fraction { Fraction }
 import ./odds { WrongTotal }
 import ./plan { Days, Demand, Plan, has_lengths_of, lengths_in, no_trips }
@@ -19,7 +19,7 @@ pub type WholePlan { pub readonly usual: Plan, pub readonly scenarios: List<Scen
   claim total_chance(@scenarios).equals(Ratio(1, 1))
   claim every scenario in @scenarios { has_lengths_of(@usual.scenario_lengths, scenario.days) }
 
-pub fn WholePlan.new(blocks: [Group], days: Days, scenarios: [Scenario]) -> WholePlan {
+pub fn WholePlan.new(blocks: [Block], days: Days, scenarios: [Scenario]) -> WholePlan {
   // The scenarios are refused if their chances don't add up to 1, and only then.
   claim succeeds == total_chance(scenarios).equals(Ratio(1, 1))
   claim if succeeds {

@@ -1,5 +1,4 @@
 import ./odds { Odds }
-import ./week { Window }
 
 // One trip opens in `out_of` weeks.
 fn demand(length: Length, out_of: Int) -> Demand {
@@ -11,7 +10,7 @@ fn stormy_plan(storm_chance: Fraction) -> WholePlan {
   usual[0] = [demand(1, 10), demand(2, 10)]
   usual[1] = [demand(2, 10)]
   storm[0] = [demand(2, 2), demand(4, 2)]
-  WholePlan([Group { window: Window(0, 3), people: 1 }], usual, [
+  WholePlan([Block(0, 3)], usual, [
     Scenario { name: "calm", chance: Fraction(3, 4), days: no_trips() },
     Scenario { name: "storm", chance: storm_chance, days: storm },
   ])

@@ -25,7 +25,7 @@ proof fn days_add_up(days: [DayForecast]) {
 proof fn same_days_same_history(a: Plan, b: Plan, rule: Rule, today: Int) {
   require 0 <= today <= days_in_week, every day in 0..today { a.days[day] == b.days[day] }
   claim history_before(today, a, rule)
-    == History { ..history_before(today, b, rule), people: people_of(a.blocks) }
+    == History { ..history_before(today, b, rule), people: people_in(a.blocks) }
   claim history_before(today, b, rule).rule == rule
 
   if today > 0 { same_days_same_history(a, b, rule, today - 1) }
@@ -78,12 +78,12 @@ spec fn are_short(draws: [history.Draw], today: Day, from: Int) -> Bool {
   every draw in draws { draw.trip.day == today and draw.trip.length < from }
 }
 
-proof fn draws_are_short(plan: Plan, rule: Rule, today: Day, from: Length) {
+proof fn draws_are_short(plan: Plan, rule: Rule, today: Day, from: Int) {
   require plan.has_trips_up_to(from - 1)
   claim are_short(draws_on(today, plan, rule), today, from)
 }
 
-proof fn history_comes_first(plan: Plan, rule: Rule, today: Day, from: Length, later: Question) {
+proof fn history_comes_first(plan: Plan, rule: Rule, today: Day, from: Int, later: Question) {
   spec end = days_in_week - 1 + from
   spec whole = later.after(history_before(today, plan, rule).draws)
 
@@ -99,43 +99,45 @@ proof fn history_comes_first(plan: Plan, rule: Rule, today: Day, from: Length, l
   }
 }
 
-// Whether they differ only in days that come after `from` days from Sunday.
-spec fn is_shortened(plan: Plan, shortened: Plan, from: Length) -> Bool {
-  shortened.days == plan.days
-    and plan.has_trips_up_to(from - 1)
-    and every day: Day, length: Length {
-      if day + length < days_in_week + from {
-        able(shortened.blocks, day, length) == able(plan.blocks, day, length)
-      }
+// The plan's history, with these groups in place of its people.
+spec fn counted_before(today: Int, groups: [Group], plan: Plan, rule: Rule) -> History {
+  History { ..history_before(today, plan, rule), people: people_of(groups) }
+}
+
+// Whether the groups differ from the plan only in days that come after `from` days from Sunday.
+spec fn is_shortened(plan: Plan, shortened: [Group], from: Int) -> Bool {
+  plan.has_trips_up_to(from - 1) and every day: Day, length: Length {
+    if day + length < days_in_week + from {
+      able(shortened, day, length) == free_for(plan.blocks, day, length)
     }
+  }
 }
 
 proof fn shortening_keeps_answer(
   plan: Plan,
-  shortened: Plan,
+  shortened: [Group],
   rule: Rule,
   today: Day,
-  from: Length,
+  from: Int,
   draws: [history.Draw],
   subject: Subject,
 ) {
   require is_shortened(plan, shortened, from),
     are_short(draws, today, from),
     subject.reach() <= from
-  claim history_before(today, shortened, rule).then(draws).expected(today, subject)
+  claim counted_before(today, shortened, plan, rule).then(draws).expected(today, subject)
     == history_before(today, plan, rule).then(draws).expected(today, subject)
 
   now = Question { draws: [], day: today, subject }
   past = history_before(today, plan, rule)
   history.one_day_comes_first(draws, today, now)
   history_comes_first(plan, rule, today, from, now.after(draws))
-  same_days_same_history(shortened, plan, rule, today)
   same_days_same_history(plan, plan, rule, today)
-  roster.groups_count_their_people(plan.blocks)
-  roster.groups_count_their_people(shortened.blocks)
+  roster.blocks_count_their_people(plan.blocks)
+  roster.groups_count_their_people(shortened)
   history.alike_until_weigh_the_same(
-    people_of(shortened.blocks),
-    people_of(plan.blocks),
+    people_of(shortened),
+    people_in(plan.blocks),
     rule,
     0,
     days_in_week - 1 + from,
@@ -146,22 +148,24 @@ proof fn shortening_keeps_answer(
 proof fn shortening_keeps_exact(
   day: DayForecast,
   plan: Plan,
-  shortened: Plan,
+  shortened: [Group],
   rule: Rule,
   today: Day,
-  from: Length,
+  merged_from: Length?,
 ) {
+  // If nobody is counted together, it's as if that began beyond any block or trip.
+  spec from = if merged_from is some(days) { Int(days) } else { max_length + 1 }
   spec past = history_before(today, plan, rule)
   spec draws = draws_on(today, plan, rule)
 
   require is_shortened(plan, shortened, from)
-  require day.is_exact(history_before(today, shortened, rule), today, draws, none)
+  require day.is_exact(counted_before(today, shortened, plan, rule), today, draws, none)
 
-  claim day.is_exact(past, today, draws, from)
+  claim day.is_exact(past, today, draws, merged_from)
 
   draws_are_short(plan, rule, today, from)
   prove every headcount: Headcount {
-    if headcount.is_kept(from) {
+    if headcount.is_kept(merged_from) {
       day.morning.expected(headcount) == past.expected(today, :free(headcount))
     }
   } by {

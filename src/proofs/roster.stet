@@ -22,6 +22,22 @@ pub proof fn groups_count_their_people(groups: [Group]) {
   }
 }
 
+pub proof fn blocks_count_their_people(blocks: [Block]) {
+  claim every day: Day, length: Length {
+    takers(people_in(blocks), day, length) == free_for(blocks, day, length)
+  }
+
+  if blocks.last() is some(last) {
+    blocks_count_their_people(blocks[..blocks.size - 1])
+    person = Person { block: last.window, booked: last.booked, trips: [] }
+    prove every day: Day, length: Length {
+      takers(people_in(blocks), day, length) == free_for(blocks, day, length)
+    } by {
+      copies_are_the_same(person, last.people, day, length)
+    }
+  }
+}
+
 pub proof fn ending_from_takers(people: [Person], day: Day, length: Int) {
   require length >= 1
   claim ending(people, day, day + length)
@@ -39,28 +55,28 @@ pub proof fn alike_end_alike(a: [Person], b: [Person], day: Day, length: Length,
   ending_from_takers(b, day, length)
 }
 
-// Whether the rule would give the trip to somebody whose block ends when this one does.
-pub spec fn is_preferred(people: [Person], rule: Rule, trip: Trip, block: Window) -> Bool {
-  trip.day + trip.length <= block.end
-    and ending(people, trip.day, block.end) > 0
+// Whether the rule would give the trip to somebody who is free until the morning of `until`.
+pub spec fn is_preferred(people: [Person], rule: Rule, trip: Trip, until: Int) -> Bool {
+  trip.day + trip.length <= until
+    and ending(people, trip.day, until) > 0
     and every other in people {
       not (other.can_take(trip.day, trip.length)
-        and rule.prefers(other.block, block, trip.day + trip.length))
+        and rule.prefers(other.free_until(trip.day), until, trip.day + trip.length))
     }
 }
 
-pub proof fn giving_takes_one_away(people: [Person], rule: Rule, trip: Trip, block: Window) {
-  require is_preferred(people, rule, trip, block)
+pub proof fn giving_takes_one_away(people: [Person], rule: Rule, trip: Trip, until: Int) {
+  require is_preferred(people, rule, trip, until)
   claim every day: Day, length: Length {
     if day >= trip.day {
       takers(give(people, rule, trip), day, length)
         == takers(people, day, length)
-          - if trip.lasts(day) and day + length <= block.end { 1 } else { 0 }
+          - if trip.lasts(day) and day + length <= until { 1 } else { 0 }
     }
   }
 
   prove any person in people {
-    person.can_take(trip.day, 1) and person.block.end == block.end
+    person.can_take(trip.day, 1) and person.free_until(trip.day) == until
   }
 }
 
@@ -74,27 +90,27 @@ pub proof fn giving_fills_one_diary(people: [Person], rule: Rule, trip: Trip) {
   claim takers(give(people, rule, trip), trip.day, trip.length) == max(room - 1, 0)
 }
 
-// If the rule takes somebody whose block ends before `end`, it does the same on both sides.
+// If the rule takes somebody whose days run out before `end`, it does the same on both sides.
 proof fn alike_prefer_alike(
   a: [Person],
   b: [Person],
   rule: Rule,
   trip: Trip,
-  block: Window,
+  until: Int,
   end: Int,
 ) {
-  require are_alike_until(a, b, trip.day, end), is_preferred(a, rule, trip, block)
-  require block.end < end
-  claim is_preferred(b, rule, trip, block)
+  require are_alike_until(a, b, trip.day, end), is_preferred(a, rule, trip, until)
+  require until < end
+  claim is_preferred(b, rule, trip, until)
 
-  alike_end_alike(a, b, trip.day, block.end - trip.day, end)
+  alike_end_alike(a, b, trip.day, until - trip.day, end)
   prove every other in b {
     if other.can_take(trip.day, trip.length) {
-      not rule.prefers(other.block, block, trip.day + trip.length)
+      not rule.prefers(other.free_until(trip.day), until, trip.day + trip.length)
     }
   } by {
-    if other.block.end < end {
-      alike_end_alike(a, b, trip.day, other.block.end - trip.day, end)
+    if other.free_until(trip.day) < end {
+      alike_end_alike(a, b, trip.day, other.free_until(trip.day) - trip.day, end)
     } else {
       // Somebody in `b` lasts until `end`, so somebody in `a` does, and the rule passed them over.
       prove takers(b, trip.day, end - trip.day) > 0
@@ -110,17 +126,17 @@ pub proof fn giving_keeps_alike_until(a: [Person], b: [Person], rule: Rule, trip
   prove takers(a, trip.day, trip.length) == takers(b, trip.day, trip.length)
 
   if pick(a, rule, trip) is some(in_a) and pick(b, rule, trip) is some(in_b) {
-    (ours, theirs) = (a[in_a].block, b[in_b].block)
+    (ours, theirs) = (a[in_a].free_until(trip.day), b[in_b].free_until(trip.day))
     prove is_preferred(a, rule, trip, ours)
     prove is_preferred(b, rule, trip, theirs)
     giving_takes_one_away(a, rule, trip, ours)
     giving_takes_one_away(b, rule, trip, theirs)
 
-    // The two blocks end on the same day, or else both last until `end`.
-    if ours.end < end {
+    // The two are free until the same day, or else both until `end`.
+    if ours < end {
       alike_prefer_alike(a, b, rule, trip, ours, end)
       giving_takes_one_away(b, rule, trip, ours)
-    } else if theirs.end < end {
+    } else if theirs < end {
       alike_prefer_alike(b, a, rule, trip, theirs, end)
       giving_takes_one_away(a, rule, trip, theirs)
     }
@@ -138,7 +154,7 @@ pub proof fn giving_keeps_alike(a: [Person], b: [Person], rule: Rule, trip: Trip
 
 proof fn people_come_from_groups(groups: [Group]) {
   claim every person in people_of(groups) {
-    person.trips.is_empty() and any group in groups { group.window == person.block }
+    any group in groups { person == Person { block: group.window, trips: [] } }
   }
 
   claim every group in groups {
@@ -161,10 +177,10 @@ pub proof fn best_group_is_preferred(groups: [Group], rule: Rule, trip: Trip, at
   require at < groups.size and groups[at].window.holds(trip.day, trip.length)
   require every other in groups {
     not (other.window.holds(trip.day, trip.length)
-      and rule.prefers(other.window, groups[at].window, trip.day + trip.length))
+      and rule.prefers(other.window.end, groups[at].window.end, trip.day + trip.length))
   }
 
-  claim is_preferred(people_of(groups), rule, trip, groups[at].window)
+  claim is_preferred(people_of(groups), rule, trip, groups[at].window.end)
 
   people_come_from_groups(groups)
 }
