@@ -422,6 +422,77 @@ test "--scenario needs a declared name, and no mistake in any scenario" with sce
   })
 }
 
+const booked_midweek_report: [u8] = embed "../test/reports/booked-midweek.txt"
+
+test "a whole report for a trip that's booked in the middle of a block" with scenarios {
+  plan = """
+    block Mon 5-day flying Wed 2-day
+    trips Mon-Fri 1-day 50% 50%
+    """
+  expect_report("", plan, booked_midweek_report)
+}
+
+const booked_twice_report: [u8] = embed "../test/reports/booked-twice.txt"
+
+test "a whole report for two people who each have two booked trips" with scenarios {
+  plan = """
+    block Mon 7-day x2 flying Sat 1-day flying Mon 2-day
+    block Tue 4-day
+    trips Mon-Sun 1-day 1/2 1/4 1/4
+    trips Wed 2-day 1/2 1/2
+    """
+  expect_report("--rule roomiest --exact", plan, booked_twice_report)
+}
+
+const booked_next_week_report: [u8] = embed "../test/reports/booked-next-week.txt"
+
+test "a whole report for a booked trip that leaves next week" with scenarios {
+  plan = """
+    block Sat 5-day flying Mon 1-day
+    block Fri 4-day
+    trips Sat 2-day 25% 50% 25%
+    trips Sun 1-day 50% 50%
+    """
+  expect_report("", plan, booked_next_week_report)
+}
+
+const booked_long_block_report: [u8] = embed "../test/reports/booked-long-block.txt"
+
+test "a whole report for a long block with a long booked trip" with scenarios {
+  plan = """
+    block Mon 10-day flying tuesday 4-day  # Back on Saturday.
+    block Mon 3-day
+    trips Mon-Sun 1-day 60% 40%
+    trips Sat,Sun 2-day 50% 50%
+    """
+  expect_report("--rule matching", plan, booked_long_block_report)
+}
+
+const booked_in_storm_report: [u8] = embed "../test/reports/booked-in-storm.txt"
+
+test "a whole report for booked trips in every scenario" with scenarios {
+  plan = """
+    block Mon 6-day flying Mon 2-day
+    block Thu 4-day x2 flying Thu 1-day
+    block Mon 3-day
+    scenario calm 75%
+    scenario storm 25%
+    trips Mon-Sun 1-day 70% 30%
+    trips Thu-Fri 2-day 10% 40% 50% in storm
+    """
+  expect_report("--extra 3", plan, booked_in_storm_report)
+}
+
+test "a malformed `flying` part is refused with its line" with scenarios {
+  plan = "block Mon 3-day\nblock Mon 5-day x2 flying Wed\ntrips Mon 1-day 50% 50%\n"
+  with_tool(() => {
+    expect run_command("-", input: plan) == CommandResult {
+      exit_code: 2,
+      stderr: "standby: line 2: expected a line such as: block Mon 5-day x2 flying Wed 2-day\n",
+    }
+  })
+}
+
 test "each start is tried for the extra block" with scenarios {
   // A block from Tuesday ends too soon for Wednesday's trip, and one from Thursday starts too late.
   plan = "trips Mon 1-day 3/4 1/4\ntrips Wed 2-day 1/2 1/2\ntrips Thu 1-day 4/5 1/5"

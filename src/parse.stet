@@ -1,6 +1,7 @@
 // Reads a plan, which has lines such as these.
 //
 //     block Mon 5-day x2
+//     block Mon 7-day flying Wed 2-day
 //     trips Mon-Fri 3-day 70% 25% 5%
 //     scenario storm 20%
 //     trips Thu-Fri 3-day 10% 40% 50% in storm
@@ -78,9 +79,7 @@ fn Draft.add_line(edit self, line: Str, number: Int) {
   words = line.cut('#').0.words().list()
   match words {
     [] => {}
-    ["block", start, length] => @blocks.push(parse_block(start, length, "x1"))
-    ["block", start, length, people] => @blocks.push(parse_block(start, length, people))
-    ["block", ..] => fail Mistake { message: "expected a line such as: block Mon 5-day x2" }
+    ["block", ..] => @blocks.push(parse_block(words[1..]))
     ["trips", days, length, _, .., "in", names] => {
       trips = parse_trips(days, length, words[3..words.size - 2])
       for name in names.split(',') {
@@ -106,8 +105,31 @@ fn expected(what: Str, found: Str) -> Mistake {
   Mistake { message: "expected {what}, but found \"{found}\"" }
 }
 
-fn parse_block(start: Str, length: Str, people: Str) -> Block {
-  Block(parse_day(start), parse_length(length), parse_people(people))
+fn parse_block(words: [Str]) -> Block {
+  first_trip = words.find("flying") else words.size
+  var block = match words[..first_trip] {
+    [start, length] => Block(parse_day(start), parse_length(length))
+    [start, length, people] => Block(parse_day(start), parse_length(length), parse_people(people))
+    else => fail Mistake { message: "expected a line such as: block Mon 5-day x2" }
+  }
+
+  for trip in words[first_trip..].chunks(3) { add_booking(edit block, trip) }
+  block
+}
+
+fn add_booking(edit block: Block, words: [Str]) {
+  ["flying", day_word, length_word] = words
+    else fail Mistake { message: "expected a line such as: block Mon 5-day x2 flying Wed 2-day" }
+
+  (day, length) = (parse_day(day_word), parse_length(length_word))
+  block.book(day, length) catch clash {
+    problem = match clash {
+      :outlasts_block => "doesn't fit inside the block"
+      :overlaps => "overlaps another booked trip"
+    }
+
+    fail Mistake { message: "the {length}-day trip booked for {day_names[day]} {problem}" }
+  }
 }
 
 fn parse_people(word: Str) -> Length {

@@ -1,3 +1,5 @@
+import ./week { Window }
+
 test "a plan has blocks and trips, in any order, with comments" {
   plan = parse_plan(
     "\u{feff}# A base\r\ntrips mon-Tue,SUNDAY 2-day 1/2 25% .25\r\n\r\n"
@@ -262,4 +264,46 @@ test "scenarios have to add up to 100%, and the plan still needs a trips line" {
   expect mistake(two_scenarios + "scenario flu 1/3\ntrips Mon 1-day 1")
     == "the chances of the scenarios add up to 4/3, and not to 100%"
   expect mistake(two_scenarios) == "the plan has no trips line, so there's nothing to cover"
+}
+
+test "a block line may end in booked trips, in any order" {
+  plan = parse_plan("""
+    block Mon 7-day x2 flying Sat 1-day flying monday 2-day  # flying Wed 1-day
+    block Sat 5-day flying Mon 1-day
+    trips Mon 1-day 1
+    """).usual
+
+  expect plan.blocks.map(block => (block.window, block.people))
+    == [(Window(0, 7), 2), (Window(5, 5), 1)]
+  expect plan.blocks.map(block => block.booked.map(trip => (trip.day, trip.length)))
+    == [[(5, 1), (0, 2)], [(7, 1)]]
+}
+
+test "`flying` comes after the number of people, and has a day and a length" {
+  ending =
+    each("", "Wed 2-day x2", "Wed 2-day flying", "Wed 2-day Fri 1-day", "Tue 1-day and Fri 1-day")
+  expect mistake("block Mon 5-day flying {ending}")
+    == "line 1: expected a line such as: block Mon 5-day x2 flying Wed 2-day"
+  expect mistake(each("block Mon flying Wed 2-day", "block Mon 5-day Flying Wed 2-day"))
+    == "line 1: expected a line such as: block Mon 5-day x2"
+  expect mistake("block Mon 5-day flying Tue,Wed 1-day")
+    == `line 1: expected a day, such as Mon, but found "Tue,Wed"`
+  expect mistake("block Mon 5-day flying Wed 0-day")
+    == `line 1: expected a length, such as 3-day, but found "0-day"`
+}
+
+test "a booked trip can't outlast its block, or overlap another" {
+  expect mistake("\nblock Mon 5-day flying Fri 2-day")
+    == "line 2: the 2-day trip booked for Fri doesn't fit inside the block"
+  expect mistake("block Wed 5-day flying Tue 1-day")
+    == "line 1: the 1-day trip booked for Tue doesn't fit inside the block"
+  expect mistake("block Mon 9-day flying Thu 1-day flying Wed 2-day")
+    == "line 1: the 2-day trip booked for Wed overlaps another booked trip"
+  expect mistake("block Sat 14-day flying Mon 1-day flying Mon 1-day")
+    == "line 1: the 1-day trip booked for Mon overlaps another booked trip"
+}
+
+test "a booked trip doesn't stand in for a trips line" {
+  expect mistake("block Mon 5-day flying Wed 2-day")
+    == "the plan has no trips line, so there's nothing to cover"
 }
