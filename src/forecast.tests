@@ -1,7 +1,7 @@
-import ./block
+import ./block as written
 import ./model {
-  Block, Blocks, BusyDay, BusyWeek, Draw, Draws, SmallDay, Trip, all_weeks, average, busy_base,
-  usable,
+  Block, Blocks, BusyDay, BusyWeek, Draw, Draws, SmallDay, Trip, all_weeks, average, bookable,
+  busy_base, usable,
 }
 import ./odds { Odds }
 
@@ -12,7 +12,13 @@ fn plan_of(blocks: [Block], draws: [Draw]) -> Plan {
     days[draw.day].push(Demand { length: draw.length, odds })
   }
 
-  Plan { blocks: blocks.map(each => block.Block(each.start, each.days, each.people)), days }
+  Plan { blocks: blocks.map(each => block_of(each)), days }
+}
+
+fn block_of(each: Block) -> written.Block {
+  var block = written.Block(each.start, each.days, each.people)
+  for trip in each.flying { block.book(trip.weekday, trip.length) }
+  block
 }
 
 fn expect_as_in_model(blocks: [Block], draws: [Draw], rule: Rule) {
@@ -51,7 +57,7 @@ fn expect_as_in_model(blocks: [Block], draws: [Draw], rule: Rule) {
 }
 
 test "the forecast agrees with playing out every week" (blocks: Blocks, draws: Draws, rule: Rule) {
-  expect_as_in_model(blocks, usable(draws), rule)
+  expect_as_in_model(bookable(blocks), usable(draws), rule)
 }
 
 test "so it does in a crowded week, where each rule gives a different answer" {
@@ -110,8 +116,8 @@ test "odds for later days change nothing on earlier ones" (
   rule: Rule,
 ) {
   changed = draws.filter(draw => draw.day <= today) + other_draws.filter(draw => draw.day > today)
-  first = Forecast(plan_of(blocks, usable(draws)), rule)
-  second = Forecast(plan_of(blocks, usable(changed)), rule)
+  first = Forecast(plan_of(bookable(blocks), usable(draws)), rule)
+  second = Forecast(plan_of(bookable(blocks), usable(changed)), rule)
   if first.merged_from == second.merged_from {
     expect first.days[..today + 1] == second.days[..today + 1]
     return

@@ -1,7 +1,8 @@
 // These tests run the real main on a simulated machine.
 import server/scenarios { CommandResult, run_command, write_file }
 import ./model {
-  Block, BlockLength, Blocks, BusyWeek, Draw, Draws, Scenario, SmallDraw, busy_base, usable,
+  Block, BlockLength, Blocks, BusyWeek, Draw, Draws, Flights, Scenario, SmallDraw, bookable,
+  busy_base, usable,
 }
 import ./model_report { plan_text, tables }
 
@@ -67,12 +68,34 @@ test "every table is the one that the model gives" (
   rule: Rule?,
   extra: BlockLength?,
 ) with scenarios {
-  with_tool(() => expect_as_in_model(blocks, usable(draws), rule, extra))
+  with_tool(() => expect_as_in_model(bookable(blocks), usable(draws), rule, extra))
 }
 
 test "so it is at a busy base" (week: BusyWeek, rule: Rule?, extra: BlockLength?) with scenarios {
   (blocks, draws) = busy_base(week)
   with_tool(() => expect_as_in_model(blocks, draws, rule, extra))
+}
+
+test "so it is at a busy base with booked trips" (
+  week: BusyWeek,
+  flying: [Flights; 14],
+  rule: Rule?,
+) with scenarios {
+  var (blocks, draws) = busy_base(week)
+  for at, trips in flying { blocks[at].flying = trips }
+  with_tool(() => expect_as_in_model(bookable(blocks), draws, rule, none))
+}
+
+test "the first line whose booked trips can't be flown is refused" (blocks: Blocks) with scenarios {
+  with_tool(() => {
+    outcome = run_command("-", input: plan_text(blocks, []) + "trips Mon 1-day 1")
+    if blocks.find_where(block => block.person() is none) is some(at) {
+      expect outcome.exit_code == 2 and outcome.stdout == ""
+      expect outcome.stderr.starts_with("standby: line {at + 1}: the ")
+    } else {
+      expect outcome.exit_code == 0
+    }
+  })
 }
 
 type UpToThree = Int where 1 <= it <= 3
@@ -95,9 +118,9 @@ test "so it is with scenarios, together and one at a time" (
   })
 
   with_tool(() => {
-    expect_as_in_model(blocks, usual, rule, extra, declared)
+    expect_as_in_model(bookable(blocks), usual, rule, extra, declared)
     for only in declared {
-      expect_as_in_model(blocks, usual, rule, extra, declared, only)
+      expect_as_in_model(bookable(blocks), usual, rule, extra, declared, only)
     }
   })
 }
@@ -248,6 +271,21 @@ test "a block of over 7 days puts everybody who outlasts any trip in one column"
 
     // Nobody has more days than the longest trip, so there's no such column.
     expect days_left_header("", "trips Mon 8-day 0 1\nblock Sun 8-day") == "Day 8 left Total"
+  })
+}
+
+test "blocks count at their written lengths, and booked trips' lengths don't count" with scenarios {
+  with_tool(() => {
+    // No stretch of standby here has more than 3 days.
+    plan = "trips Mon 1-day 0 1\nblock Mon 8-day flying Thu 5-day"
+    expect days_left_header("", plan) == "Day 1 left 2+ left Total"
+    expect section_of("", plan, "Share")[1] == "Day 1-day"
+    expect section_of("", plan, "One extra")[0] == "One extra 8-day block (rule: tightest)"
+
+    // A block counts even if its people are never free.
+    never_free = "trips Mon 1-day 0 1\nblock Sun 3-day\nblock Mon 9-day flying Mon 9-day"
+    expect days_left_header("", never_free) == "Day 2+ left Total"
+    expect section_of("", never_free, "One extra")[0] == "One extra 9-day block (rule: tightest)"
   })
 }
 

@@ -7,7 +7,39 @@ pub type BlockLength = Int where 1 <= it <= 9
 pub type Few = Int where 1 <= it <= 2
 pub type Share = Int where 0 <= it <= 3
 
-pub data Block { start: SmallDay, days: BlockLength, people: Few }
+// A `flying` part of a block line.
+pub data Flying { weekday: SmallDay, length: SmallLength }
+
+pub type Flights = List<Flying> where it.size <= 4
+
+pub data Block { start: SmallDay, days: BlockLength, people: Few, flying: Flights = [] }
+
+// Returns one of the block's people, or none if they can't fly all that's booked for them.
+pub fn Block.person(self) -> Person? {
+  var person = Person { start: @start, last_day: @start + @days - 1, booked: [], trips: [] }
+  for flying in @flying {
+    var day: Int = @start
+    while day % 7 != flying.weekday { day += 1 }
+    trip = Trip { day, length: flying.length }
+    if not person.can_take(trip) { return none }
+    person.booked.push(trip)
+  }
+
+  person
+}
+
+// Leaves out the booked trips that the program has to refuse.
+pub fn bookable(blocks: [Block]) -> List<Block> {
+  blocks.map(block => {
+    var kept = Block { ..block, flying: [] }
+    for flying in block.flying {
+      more = Block { ..kept, flying: kept.flying + [flying] }
+      if more.person() is not none { kept = more }
+    }
+
+    kept
+  })
+}
 
 // No trip opens, or one does, or two do, and so on, in proportion to `shares`.
 pub data Draw { day: SmallDay, length: SmallLength, shares: List<Share> }
@@ -64,7 +96,7 @@ pub fn busy_base(week: BusyWeek) -> (List<Block>, List<Draw>) {
 
 pub data Trip { day: Int, length: Int }
 
-pub data Person { start: Int, last_day: Int, trips: List<Trip> }
+pub data Person { start: Int, last_day: Int, booked: List<Trip>, trips: List<Trip> }
 
 // One way that the week can go. Its chance is its share of the weight of all the weeks.
 pub data Week { weight: Int, opened: List<Trip>, uncovered: List<Trip>, people: List<Person> }
@@ -72,8 +104,7 @@ pub data Week { weight: Int, opened: List<Trip>, uncovered: List<Trip>, people: 
 pub fn all_weeks(blocks: [Block], draws: [Draw], rule: Str) -> List<Week> {
   var people = List<Person>()
   for block in blocks {
-    person = Person { start: block.start, last_day: block.start + block.days - 1, trips: [] }
-    people.grow_by(block.people, person)
+    people.grow_by(block.people, block.person() else panic("the booked trips can be flown"))
   }
 
   var weeks: List<Week> = [Week { weight: 1, opened: [], uncovered: [], people }]
@@ -138,12 +169,21 @@ fn Week.play(edit self, rule: Str) {
 
 fn Trip.lasts(self, day: Int) -> Bool { @day <= day < @day + @length }
 
+fn Person.is_booked(self, day: Int) -> Bool { @booked.any(trip => trip.lasts(day)) }
+
+// Counts up to the day before their next booked trip, or else to the end of the block.
+fn Person.days_left(self, today: Int) -> Int {
+  var day = today
+  while day <= @last_day and not @is_booked(day) { day += 1 }
+  day - today
+}
+
 // Returns the days left of each person who is on standby, and not away, on that morning.
 pub fn Week.free_on(self, day: Int) -> List<Int> {
   @people.filter_map(person => {
-    is_away = person.trips.any(trip => trip.day < day and trip.lasts(day))
+    is_away = person.is_booked(day) or person.trips.any(trip => trip.day < day and trip.lasts(day))
     if person.start <= day <= person.last_day and not is_away {
-      person.last_day - day + 1
+      person.days_left(day)
     } else {
       none
     }
@@ -153,6 +193,7 @@ pub fn Week.free_on(self, day: Int) -> List<Int> {
 fn Person.can_take(self, trip: Trip) -> Bool {
   for day in trip.day..trip.day + trip.length {
     if day < @start or day > @last_day or @trips.any(other => other.lasts(day)) { return false }
+    if @is_booked(day) { return false }
   }
 
   true
@@ -160,9 +201,9 @@ fn Person.can_take(self, trip: Trip) -> Bool {
 
 fn choose(people: [Person], trip: Trip, rule: Str) -> Int? {
   able = List.filled_by(people.size, at => at).filter(at => people[at].can_take(trip))
-  fewest = try able.min_by(at => people[at].last_day)
-  most = try able.max_by(at => people[at].last_day)
-  is_exact = people[fewest].last_day == trip.day + trip.length - 1
+  fewest = try able.min_by(at => people[at].days_left(trip.day))
+  most = try able.max_by(at => people[at].days_left(trip.day))
+  is_exact = people[fewest].days_left(trip.day) == trip.length
   if rule == "roomiest" or (rule == "matching" and not is_exact) { most } else { fewest }
 }
 

@@ -10,7 +10,9 @@ const rules: [Str; 4] = ["tightest", "roomiest", "matching", "shortest"]
 pub fn plan_text(blocks: [Block], draws: [Draw], scenarios: [Scenario] = []) -> Text {
   var text = ""
   for block in blocks {
-    text.add("block {days[block.start]} {block.days}-day x{block.people}\n")
+    text.add("block {days[block.start]} {block.days}-day x{block.people}")
+    for trip in block.flying { text.add(" flying {days[trip.weekday]} {trip.length}-day") }
+    text.add("\n")
   }
 
   for draw in draws { text.add("{trips_line(draw)}\n") }
