@@ -85,6 +85,7 @@ pub fn stretches(blocks: [Block]) -> List<Group> {
   }
 
   var groups = List<Group>()
+  groups.reserve(blocks.size)
   for block in blocks { block.add_stretches(edit groups) }
   groups
 }

@@ -55,7 +55,7 @@ spec fn draws_on(today: Day, plan: Plan, rule: Rule) -> [history.Draw] {
 // The plan's people, and all that's drawn before `today`.
 spec fn history_before(today: Int, plan: Plan, rule: Rule) -> History {
   if not (0 < today <= days_in_week) {
-    return History { people: people_in(plan.blocks), rule, draws: [] }
+    return History { people: people_in(plan.blocks.value), rule, draws: [] }
   }
 
   history_before(today - 1, plan, rule).then(draws_on(today - 1, plan, rule))

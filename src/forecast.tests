@@ -1,7 +1,7 @@
 import ./block as written
 import ./model {
-  Block, Blocks, BusyDay, BusyWeek, Draw, Draws, SmallDay, Trip, all_weeks, average, bookable,
-  busy_base, usable,
+  Block, Blocks, BusyDay, BusyWeek, Draw, Draws, Flying, SmallDay, Trip, all_weeks, average,
+  bookable, busy_base, usable,
 }
 import ./odds { Odds }
 
@@ -12,7 +12,7 @@ fn plan_of(blocks: [Block], draws: [Draw]) -> Plan {
     days[draw.day].push(Demand { length: draw.length, odds })
   }
 
-  Plan { blocks: blocks.map(each => block_of(each)), days }
+  Plan { blocks: Frozen.of(blocks.map(each => block_of(each))), days }
 }
 
 fn block_of(each: Block) -> written.Block {
@@ -154,9 +154,8 @@ test "under any limit, a forecast is whole or refused" (
 
 test "a booked trip takes its days off standby, and isn't an opening" {
   draws = List.filled_by(7, day => Draw { day, length: 1, shares: [1, 1] })
-  var plan = plan_of([Block { start: 0, days: 5, people: 1 }], draws)
-  plan.blocks[0].book(2, 2)
-  forecast = Forecast(plan, each(Rule.all))
+  block = Block { start: 0, days: 5, people: 1, flying: [Flying { weekday: 2, length: 2 }] }
+  forecast = Forecast(plan_of([block], draws), each(Rule.all))
   expect forecast.days.map(day => day.morning.days_left()) == [[2], [1], [], [], [1], [], []]
   expect total(forecast.outcomes()).expected_openings().exact_text() == "7/2"
   expect forecast.uncovered().exact_text() == "2"

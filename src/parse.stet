@@ -55,7 +55,7 @@ fn Draft.finish(self) -> WholePlan {
   }
 
   if @declared.is_empty() {
-    return WholePlan.certain(Plan { blocks: @blocks, days: @usual })
+    return WholePlan.certain(Plan { blocks: Frozen.of(@blocks), days: @usual })
   }
 
   scenarios = @declared.map((name, chance) => {

@@ -6,7 +6,7 @@ test "a plan has blocks and trips, in any order, with comments" {
       + "\tblock Wed 5-day x3  # Captains\nblock Mon 1-day"
   ).usual
 
-  expect plan.blocks == [Block(2, 5, 3), Block(0, 1)]
+  expect plan.blocks.value == [Block(2, 5, 3), Block(0, 1)]
   expect plan.days.map(demands => demands.size) == [1, 1, 0, 0, 0, 0, 1]
   expect plan.days[6][0]
     == Demand { length: 2, odds: Odds([Fraction(1, 2), Fraction(25, 100), Fraction(25, 100)]) }
@@ -67,7 +67,7 @@ test "a wrong total is given as a percentage, or else as a plain fraction" {
 
 test "a comment ends at a carriage return, or at a line separator" {
   plan = parse_plan("trips Mon 1-day 0 1  # Daily{each("\r", "\u{2028}")}block Mon 3-day").usual
-  expect plan.blocks == [Block(0, 3)]
+  expect plan.blocks.value == [Block(0, 3)]
 }
 
 // Every character at which Unicode says that a line ends, and the pair that Windows uses.
@@ -149,7 +149,8 @@ test "a plan means what its lines say, however they're written" (
   for at, line in trips { text.add(line.text(at + 1)) }
 
   plan = parse_plan(text).usual
-  expect plan.blocks == blocks.map(block => Block(block.start, block.length, block.people else 1))
+  expect plan.blocks.value
+    == blocks.map(block => Block(block.start, block.length, block.people else 1))
 
   for day, demands in plan.days {
     var written = List<(Int, List<Text>)>()
@@ -273,9 +274,9 @@ test "a block line may end in booked trips, in any order" {
     trips Mon 1-day 1
     """).usual
 
-  expect plan.blocks.map(block => (block.window, block.people))
+  expect plan.blocks.value.map(block => (block.window, block.people))
     == [(Window(0, 7), 2), (Window(5, 5), 1)]
-  expect plan.blocks.map(block => block.booked.map(trip => (trip.day, trip.length)))
+  expect plan.blocks.value.map(block => block.booked.map(trip => (trip.day, trip.length)))
     == [[(5, 1), (0, 2)], [(7, 1)]]
 }
 

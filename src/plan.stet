@@ -25,19 +25,20 @@ pub fn lengths_in(days: Days) -> List<Length> {
 }
 
 // The week in one scenario. `scenario_lengths` has the lengths that lines with `in` name, for any
-// scenario, so that all scenarios have the same columns and the same longest trip.
-pub data Plan { blocks: List<Block>, days: Days, scenario_lengths: List<Length> = [] }
+// scenario, so that all scenarios have the same columns and the same longest trip. They share
+// `blocks`.
+pub data Plan { blocks: Frozen<List<Block>>, days: Days, scenario_lengths: List<Length> = [] }
 
 // Returns the plan with one more person on standby.
 pub fn Plan.with_block(self, start: Day, length: Length) -> Plan {
   claim result.days == @days
-  claim result.blocks == @blocks + [Block(start, length)]
+  claim result.blocks.value == @blocks.value + [Block(start, length)]
 
-  Plan { ..self, blocks: @blocks + [Block(start, length)] }
+  Plan { ..self, blocks: Frozen.of(@blocks.value + [Block(start, length)]) }
 }
 
 spec fn Plan.has_long_block(self) -> Bool {
-  any block in @blocks { block.window.end - block.window.first > 7 }
+  any block in @blocks.value { block.window.end - block.window.first > 7 }
 }
 
 // Whether no trips line names a length above this.
@@ -51,7 +52,7 @@ fn Plan.longest_block(self) -> Length {
   claim (result > days_in_week) == @has_long_block()
 
   var longest: Length = 1
-  for block in @blocks {
+  for block in @blocks.value {
     longest = max(longest, block.window.end - block.window.first)
   }
 
@@ -103,15 +104,18 @@ pub fn Plan.shortened(self) -> List<Group> {
   claim if @merged_from() is some(from) {
     every day: Day, length: Length {
       if day + length < days_in_week + from {
-        able(result, day, length) == free_for(@blocks, day, length)
+        able(result, day, length) == free_for(@blocks.value, day, length)
       }
     }
   } else {
-    every day: Day, length: Length { able(result, day, length) == free_for(@blocks, day, length) }
+    every day: Day, length: Length {
+      able(result, day, length) == free_for(@blocks.value, day, length)
+    }
   }
 
-  groups = stretches(@blocks)
+  var groups = stretches(@blocks.value)
   from = @merged_from() else return groups
   end = days_in_week - 1 + from
-  groups.map(group => Group { ..group, window: group.window.until(end) })
+  for edit group in groups { group.window = group.window.until(end) }
+  groups
 }

@@ -23,7 +23,9 @@ pub fn WholePlan.new(blocks: [Block], days: Days, scenarios: [Scenario]) -> Whol
   // The scenarios are refused if their chances don't add up to 1, and only then.
   claim succeeds == total_chance(scenarios).equals(Ratio(1, 1))
   claim if succeeds {
-    result.usual.blocks == blocks and result.usual.days == days and result.scenarios == scenarios
+    result.usual.blocks.value == blocks
+      and result.usual.days == days
+      and result.scenarios == scenarios
   }
 
   sum = Fraction.sum(scenarios.map(scenario => scenario.chance))
@@ -36,7 +38,8 @@ pub fn WholePlan.new(blocks: [Block], days: Days, scenarios: [Scenario]) -> Whol
     lengths.extend(lengths_in(scenario.days))
   }
 
-  WholePlan { usual: Plan { blocks, days, scenario_lengths: lengths.keys() }, scenarios }
+  usual = Plan { blocks: Frozen.of(copy blocks), days, scenario_lengths: lengths.keys() }
+  WholePlan { usual, scenarios }
 }
 
 // A week in which this plan is sure to hold.

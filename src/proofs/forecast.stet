@@ -25,7 +25,7 @@ proof fn days_add_up(days: [DayForecast]) {
 proof fn same_days_same_history(a: Plan, b: Plan, rule: Rule, today: Int) {
   require 0 <= today <= days_in_week, every day in 0..today { a.days[day] == b.days[day] }
   claim history_before(today, a, rule)
-    == History { ..history_before(today, b, rule), people: people_in(a.blocks) }
+    == History { ..history_before(today, b, rule), people: people_in(a.blocks.value) }
   claim history_before(today, b, rule).rule == rule
 
   if today > 0 { same_days_same_history(a, b, rule, today - 1) }
@@ -108,7 +108,7 @@ spec fn counted_before(today: Int, groups: [Group], plan: Plan, rule: Rule) -> H
 spec fn is_shortened(plan: Plan, shortened: [Group], from: Int) -> Bool {
   plan.has_trips_up_to(from - 1) and every day: Day, length: Length {
     if day + length < days_in_week + from {
-      able(shortened, day, length) == free_for(plan.blocks, day, length)
+      able(shortened, day, length) == free_for(plan.blocks.value, day, length)
     }
   }
 }
@@ -133,11 +133,11 @@ proof fn shortening_keeps_answer(
   history.one_day_comes_first(draws, today, now)
   history_comes_first(plan, rule, today, from, now.after(draws))
   same_days_same_history(plan, plan, rule, today)
-  roster.blocks_count_their_people(plan.blocks)
+  roster.blocks_count_their_people(plan.blocks.value)
   roster.groups_count_their_people(shortened)
   history.alike_until_weigh_the_same(
     people_of(shortened),
-    people_in(plan.blocks),
+    people_in(plan.blocks.value),
     rule,
     0,
     days_in_week - 1 + from,
