@@ -64,8 +64,20 @@ pub spec fn Block.is_free(self, day: Int, length: Int) -> Bool {
 // Returns the day on which the first booked trip leaves that isn't over by `day`, or else the
 // block's end. So it's no later than `day` if they're away then.
 fn Block.standby_end(self, day: Int) -> Int {
+  claim result <= @window.end
+  claim every from: Int, length: Length {
+    if @window.first <= day <= from and (from == day or from < result) {
+      @is_free(from, length) == (from + length <= result)
+    }
+  }
+
   var end = @window.end
-  for trip in @booked {
+  for done, trip in @booked {
+    invariant end <= @window.end
+    invariant every each in @booked[..done] { each.day + each.length <= day or end <= each.day }
+    invariant end == @window.end
+      or any each in @booked[..done] { day < each.day + each.length and end == each.day }
+
     if day < trip.day + trip.length { end = min(end, trip.day) }
   }
 
@@ -91,8 +103,20 @@ pub fn stretches(blocks: [Block]) -> List<Group> {
 }
 
 fn Block.add_stretches(self, edit groups: List<Group>) {
+  claim every day: Day, length: Length {
+    able(groups, day, length)
+      == able(old groups, day, length) + if @is_free(day, length) { @people } else { 0 }
+  }
+
   var first: Int = @window.first
   while first < min(@window.end, days_in_week) {
+    invariant first >= @window.first
+    invariant every day: Day, length: Length {
+      able(groups, day, length)
+        == able(old groups, day, length)
+          + if day < first and @is_free(day, length) { @people } else { 0 }
+    }
+
     end = @standby_end(first)
     if first < end {
       groups.push(Group { window: Window { first, end }, people: @people })
