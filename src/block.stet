@@ -73,7 +73,6 @@ fn Block.standby_end(self, day: Int) -> Int {
 
   var end = @window.end
   for done, trip in @booked {
-    invariant end <= @window.end
     invariant every each in @booked[..done] { each.day + each.length <= day or end <= each.day }
     invariant end == @window.end
       or any each in @booked[..done] { day < each.day + each.length and end == each.day }
@@ -110,7 +109,6 @@ fn Block.add_stretches(self, edit groups: List<Group>) {
 
   var first: Int = @window.first
   while first < min(@window.end, days_in_week) {
-    invariant first >= @window.first
     invariant every day: Day, length: Length {
       able(groups, day, length)
         == able(old groups, day, length)

@@ -281,11 +281,14 @@ fn branch(
     invariant next.size <= (old next).size + opened
     invariant covered == min(able((old crew).groups, today, length), max(opened - 1, 0))
     invariant covered + able(crew.groups, today, length) == able((old crew).groups, today, length)
+
+    // The crew is as the roster would be, after the trips that have opened so far.
     invariant are_alike(
       people_of(crew.groups),
       give_all(people, rule, draw.trip, opened - 1),
       today,
     )
+
     invariant every later: Question {
       if later.is_from(today) {
         outlook(next.entry_list(), rule, today, later)

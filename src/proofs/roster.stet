@@ -127,8 +127,6 @@ pub proof fn giving_keeps_alike_until(a: [Person], b: [Person], rule: Rule, trip
 
   if pick(a, rule, trip) is some(in_a) and pick(b, rule, trip) is some(in_b) {
     (ours, theirs) = (a[in_a].free_until(trip.day), b[in_b].free_until(trip.day))
-    prove is_preferred(a, rule, trip, ours)
-    prove is_preferred(b, rule, trip, theirs)
     giving_takes_one_away(a, rule, trip, ours)
     giving_takes_one_away(b, rule, trip, theirs)
 
@@ -161,10 +159,7 @@ proof fn people_come_from_groups(groups: [Group]) {
     people_of(groups).has(Person { block: group.window, trips: [] })
   }
 
-  if groups.last() is some(last) {
-    people_come_from_groups(groups[..groups.size - 1])
-    copies_have_just(Person { block: last.window, trips: [] }, last.people)
-  }
+  if groups.last() is some(last) { people_come_from_groups(groups[..groups.size - 1]) }
 }
 
 proof fn copies_have_just(person: Person, count: Int) {
