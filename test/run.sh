@@ -32,6 +32,14 @@ expect_line 'Week 2 1 1 0$'
 expect_line 'Sun 8589934590 8589934590$'
 expect_line 'Start it on Sat: expected uncovered trips fall from 1 to 0.$'
 
+# The first line is free only on Sunday. The second has a trip for every weekday, and is never free.
+flying=$(printf ' flying %s 1-day' Mon Tue Wed Thu Fri Sat)
+printf '%s\n' "block Sun $most-day x$most$flying" "trips Sun 1-day 0 1" \
+  "block Mon $most-day x$most flying Sun $((most - 6))-day$flying" | "$PROGRAM" - --exact > out
+expect_line 'Day 1 left Total$'
+expect_line "Sun $most $most$"
+expect_line "One extra $most-day block"
+
 code=0
 echo "block Sun 4294967296-day" | "$PROGRAM" - > out 2>&1 || code=$?
 [ "$code" = 2 ]
