@@ -42,6 +42,27 @@ everybody who has more days than the plan's longest trip.
 | matching | the longest trip | exactly enough days, or else the most |
 | shortest | the shortest trip | the fewest days left that are enough |
 
+## Trips that are already booked
+A block line may end in any number of `flying DAY LENGTH` parts, in any order, after the number of
+people. Each person on the line has each of those trips, in every scenario.
+
+    block Mon 5-day flying Wed 2-day                      # Free on Monday, Tuesday and Friday.
+    block Mon 7-day x2 flying Sat 1-day flying Mon 2-day
+    block Sat 5-day flying Mon 1-day                      # This trip leaves next week.
+
+A trip leaves on the first such weekday on or after the block's first day. They aren't free on its
+days, and are back on standby the morning after it ends. Their days left count up to the day before
+their next booked trip, or else to the end of the block, and the rules and all tables go by that. The
+first person above has 2 days left on Monday, and 1 on Friday.
+
+A booked trip isn't an opening. Its length makes no column, and has no say in the longest trip. The
+extra block's default length, and whether a block has more than 7 days, go by the blocks' lengths as
+written. The extra block has no booked trips.
+
+Nobody may have trips that overlap, or one that outlasts their block, so **a line whose booked trips
+do either is refused.** If a trip really runs past the last day of standby, lengthen the block to end
+with it.
+
 ## Scenarios
 Standby is for bad weeks, when many trips open for days running. Blending a storm into each line's
 odds hides that pile-up, so give the storm its own scenario, as examples/storm.txt does.
@@ -74,9 +95,10 @@ whole plan's, and the whole plan is still checked for mistakes.
 
 ## How big a base can be
 The program keeps every *state* that the crew could be in: how many people are back on each day, for
-each day on which a block ends. **A plan is refused as too big, with exit code 2, if that takes more
-than 3,000,000 states at once,** under any of the four rules or with any start of the extra block. Cut
-down the people, the different blocks, the lengths of trip or the chances on a trips line.
+each day on which a block ends or a booked trip leaves. **A plan is refused as too big, with exit code
+2, if that takes more than 3,000,000 states at once,** under any of the four rules or with any start
+of the extra block. Cut down the people, the different blocks, the lengths of trip or the chances on a
+trips line.
 
 | Base, with trips of 1 to 4 days | Most openings a day | Time | Memory |
 |-|-:|-:|-:|
@@ -100,17 +122,21 @@ These hold for every plan that has been read, and isn't refused as too big. A *f
 scenario's week under one rule, and a plan with no scenario lines is one scenario at 100%.
 
 - A forecast's numbers are exactly those that you'd get by playing out every possible week, person
-  by person, with a diary for each. That covers each day's expected covered and uncovered trips of
-  each length, the chance that all are covered that day and up to that day, and who is free each
-  morning. In each of those weeks:
-  - Nobody has two trips that overlap, or a trip that isn't inside their block.
+  by person, with a diary for each that starts with their booked trips. That covers each day's
+  expected covered and uncovered trips of each length, the chance that all are covered that day and up
+  to that day, and who is free each morning. In each of those weeks:
+  - Nobody has two trips that overlap, or a trip that isn't inside their block, booked or not.
+  - Days left count up to the day before the next booked trip, or else to the end of the block.
   - A trip is left uncovered only if nobody who is free has enough days for it.
   - Trips are filled in the order, and go to the people, that the table of rules says.
+- A booked trip leaves on the first such weekday on or after its block's first day. Once its day and
+  length are read, it's refused if it would outlast the block or overlap another, and only then.
 - Counting people together changes none of those numbers: the weeks are played out with every block
   at its full length. All that's given up is how many days somebody has beyond the longest trip, and
   that only if a block has more than 7 days.
 - A line's odds are exactly the chances that were read from it. They're refused for their total if
-  it isn't 1, and only then. Each day's expected openings of a length are the ones that its odds give.
+  it isn't 1, and only then. Each day's expected openings of a length are the ones that its odds give,
+  so a booked trip never counts as one, covered or uncovered.
 - Expected covered and uncovered trips add up exactly to expected openings, for each length, each
   day and the week. A day's openings and uncovered trips are the sums of its lengths', and the week's
   are the sums of its days'. Uncovered trip days count each uncovered trip by its length.
@@ -133,13 +159,15 @@ scenario's week under one rule, and a plan with no scenario lines is one scenari
 
 The proofs start at the blocks and chances that were read, and stop at the numbers that are handed
 to the report. They don't say that a run finishes, fits in memory or is answered. src/roster.stet
-and src/history.stet define what playing out a week means, so read them as part of the claims.
+and src/history.stet define what playing out a week means, with the spec functions of src/block.stet,
+so read them as part of the claims.
 
 ## What's only tested
 Reading the plan and the options, including `--scenario`, which columns appear, which number goes in
 which cell, the shares covered, the extra block's default length and whether a start is recommended
 are tested by comparing every table of `--exact` with a separate person-by-person model. That's done
-on generated plans with up to three scenarios, both small ones and ones that are busy on all seven days.
+on generated plans with booked trips or up to three scenarios, both small ones and ones that are busy
+on all seven days. The model also says which line is refused for its booked trips.
 Generated tests also check that a plan means the same with any day names, ranges, notation for
 chances and line ends, that every cell of the usual report is the exact one rounded, that the advice
 shows a true fall, and that the total in a refused line's message is exact.

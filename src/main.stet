@@ -16,6 +16,10 @@ import ./week { Length }
 // add "scenario calm 80%" and "scenario storm 20%". Exactly one happens, for the whole week, and
 // "trips Thu-Fri 3-day 10% 40% 50% in storm" replaces the usual odds in that one. The report
 // weights the scenarios by their chances, and picks one rule and one start for all of them.
+// A block line may end in trips that are already booked, as in "block Mon 7-day x2 flying Sat 1-day
+// flying Mon 2-day". Each leaves on the first such weekday of the block, has to fit inside it, and
+// can't overlap another. Everybody on the line flies them, and their days left count up to the day
+// before the next one. A booked trip isn't an opening.
 data Options {
   plan: cli.FileOrDash,  // the plan's file, or - for standard input
   rule: Rule?,           // the rule to report on, in place of the best
