@@ -118,59 +118,68 @@ The limit applies to each scenario separately. One that passes it refuses the pl
 memory of the largest, plus about 0.1 MB for each scenario's results.
 
 ## What's proved
-These hold for every plan that has been read, and isn't refused as too big. A *forecast* is one
-scenario's week under one rule, and a plan with no scenario lines is one scenario at 100%.
+A *forecast* is one scenario's week under one rule. A plan with no scenario lines is one scenario at
+100%. The rules below are about exact numbers, before they're rounded for printing.
 
-- A forecast's numbers are exactly those that you'd get by playing out every possible week, person
-  by person, with a diary for each that starts with their booked trips. That covers each day's
-  expected covered and uncovered trips of each length, the chance that all are covered that day and up
-  to that day, and who is free each morning. In each of those weeks:
+**Booked trips and odds**
+- A booked trip leaves on the first such weekday on or after its block's first day. Once its day and
+  length are read, it's refused if it would outlast the block or overlap another, and only then.
+- A trips line's odds are exactly the chances that were read from it. The line is refused for its
+  total if that isn't 100%, and only then. The same goes for the total of the scenarios' chances.
+- A scenario has the plan's blocks, its own odds where it gives them, and the usual odds for every
+  other day and length.
+
+**One forecast**
+- Its numbers are exactly those that you'd get by playing out every possible week, person by person,
+  starting from their booked trips. That covers each day's expected covered and uncovered trips of each
+  length, the chance that all are covered that day and up to that day, and who is free each morning. In
+  each of those weeks:
   - Nobody has two trips that overlap, or a trip that isn't inside their block, booked or not.
   - Days left count up to the day before the next booked trip, or else to the end of the block.
   - A trip is left uncovered only if nobody who is free has enough days for it.
   - Trips are filled in the order, and go to the people, that the table of rules says.
-- A booked trip leaves on the first such weekday on or after its block's first day. Once its day and
-  length are read, it's refused if it would outlast the block or overlap another, and only then.
-- Counting people together changes none of those numbers: the weeks are played out with every block
-  at its full length. All that's given up is how many days somebody has beyond the longest trip, and
-  that only if a block has more than 7 days.
-- A line's odds are exactly the chances that were read from it. They're refused for their total if
-  it isn't 1, and only then. Each day's expected openings of a length are the ones that its odds give,
-  so a booked trip never counts as one, covered or uncovered.
+- Counting people together, as in `5+ left`, changes none of those numbers. It only hides how many days
+  somebody has beyond the longest trip, and only if a block has more than 7 days. All scenarios count
+  the same people together.
+- Expected openings are the ones that the odds give, so a booked trip never counts as one.
 - Expected covered and uncovered trips add up exactly to expected openings, for each length, each
   day and the week. A day's openings and uncovered trips are the sums of its lengths', and the week's
-  are the sums of its days'. Uncovered trip days count each uncovered trip by its length.
-- The chances of all the states that the crew could be in always add up to 1, and no more
-  states are kept from one length of trip to the next than the limit allows.
-- Under a given rule, the numbers for a day are the same whatever the odds for later days are. A
-  longer trip on a later day can only change who is counted together.
-- A scenario has the plan's blocks, its own odds where it gives them, and the usual odds for every
-  other day and length. All scenarios count the same people together. Their chances are refused for
-  their total if it isn't 1, and only then.
+  are the sums of its days'.
+- Uncovered trip days count each uncovered trip by its length. The adding up is proved, but that each
+  trip is counted with the right length is only tested.
+- Under a given rule, a day's numbers are the same whatever the odds for later days are. A longer trip
+  on a later day can only change who is counted together.
+- No way that the week could go is dropped: the chances of the crew's states always add up to 100%. A
+  forecast never carries on with more than 3,000,000 states.
+
+**Weighting and choosing**
 - A weighted number is exactly the sum of each scenario's own number times its chance, with the same
   rule and the same extra block in all. Weighted covered and uncovered trips add up to the weighted
-  openings. If a scenario with any chance above 0 can lose a trip, the weighted loss isn't 0.
+  openings. A loss in a very rare scenario still counts, even if it's printed as 0.0000.
 - No other rule of the four, and no other start under the reported rule, leaves fewer weighted
   uncovered trips in the week than the one that's picked. A tie goes to the first.
-- The first table is given every scenario's forecast under all four rules. The others are given those
-  of the rule that `--rule` names, or else of the best, and the extra block is tried under that rule.
-- A fraction is rounded to the nearest last place, and a half goes up. The Covered column is the
-  difference of two rounded numbers, so that its row adds up, and may be one off in the last place.
+- The first table is made from the forecasts under all four rules. The other tables, and the starts
+  that are tried for the extra block, use the rule that `--rule` names, or else the best.
 
-The proofs start at the blocks and chances that were read, and stop at the numbers that are handed
-to the report. They don't say that a run finishes, fits in memory or is answered. src/roster.stet
-and src/history.stet define what playing out a week means, with the spec functions of src/block.stet,
-so read them as part of the claims.
+**Where the proofs stop.** They start once the plan and the options have been read, and don't cover
+which number is printed where, or how. Rounding to the nearest last place, with a half going up, is
+proved, but its use in the report is only tested. They don't say that a run finishes or fits in memory,
+or that a plan isn't wrongly refused as too big. src/roster.stet, src/history.stet and the spec
+functions of src/block.stet define what playing out a week means, so read them as part of the claims.
 
 ## What's only tested
 Reading the plan and the options, including `--scenario`, which columns appear, which number goes in
-which cell, the shares covered, the extra block's default length and whether a start is recommended
-are tested by comparing every table of `--exact` with a separate person-by-person model. That's done
-on generated plans with booked trips or up to three scenarios, both small ones and ones that are busy
-on all seven days. The model also says which line is refused for its booked trips.
+which cell, the shares covered, the lengths in uncovered trip days, the extra block's default length
+and whether a start is recommended are tested by comparing every table of `--exact` with a separate
+person-by-person model. That's done on generated plans with booked trips or up to three scenarios, both
+small ones and ones that are busy on all seven days. The model also says which line is refused for its
+booked trips.
+
 Generated tests also check that a plan means the same with any day names, ranges, notation for
-chances and line ends, that every cell of the usual report is the exact one rounded, that the advice
-shows a true fall, and that the total in a refused line's message is exact.
+chances and line ends, that the advice shows a true fall, and that the total in a refused line's
+message is exact. On plans without scenarios, they check that each cell of the usual report is the
+exact one rounded, apart from the Covered column. That's the rounded openings less the rounded
+uncovered trips, so that its row adds up, and may be one off in the last place.
 
 That a plan is refused only past the limit is tested with small limits. test/too_big.sh checks the
 refusal at the real one, test/too_big_storm.sh that one scenario is enough to cause it, and
