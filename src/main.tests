@@ -531,6 +531,31 @@ test "a malformed `flying` part is refused with its line" with scenarios {
   })
 }
 
+const usual_two_day_trips = """
+  block Mon 5-day
+  scenario calm 80%
+  scenario storm 20%
+  trips Mon-Sun 2-day 70% 30%
+  """
+
+fn lone_chance_refusal(line: Int) -> CommandResult {
+  CommandResult {
+    exit_code: 2,
+    stderr: "standby: line {line}: a lone 100% could be read either way, so write 100% 0% for no "
+      + "trip, or 0% 100% for one certain trip\n",
+  }
+}
+
+test "a lone 100% is refused, and the message says what to write" with scenarios {
+  with_tool(() => {
+    expect run_command("-", input: "{usual_two_day_trips}\ntrips Thu 2-day 100% in storm\n")
+      == lone_chance_refusal(5)
+
+    plan = "block Mon 5-day\nscenario calm 100%\ntrips Mon 1-day 2/2  # One for sure.\n"
+    expect run_command("-", input: plan) == lone_chance_refusal(3)
+  })
+}
+
 test "each start is tried for the extra block" with scenarios {
   // A block from Tuesday ends too soon for Wednesday's trip, and one from Thursday starts too late.
   plan = "trips Mon 1-day 3/4 1/4\ntrips Wed 2-day 1/2 1/2\ntrips Thu 1-day 4/5 1/5"
