@@ -157,6 +157,8 @@ fn parse_name(word: Str) -> Str {
 
 // What a trips line says, apart from the scenarios that it's for.
 type Trips { days: List<Day>, demand: Demand }
+  // It gives the chance of a trip as well as of none, so neither can be taken for the other.
+  claim @demand.odds.weights.size >= 2
 
 fn parse_trips(days: Str, length: Str, chances: [Str]) -> Trips {
   Trips {

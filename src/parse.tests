@@ -168,6 +168,27 @@ fn chances_in(odds: Odds) -> List<Text> {
   odds.weights.map(top => Fraction { top, bottom: odds.total }.exact_text())
 }
 
+type Halves = Int where 0 <= it <= 2
+type Chances = List<(Halves, Notation)> where 1 <= it.size <= 3
+
+test "a trips line is accepted just if it has two chances or more, and they add up to 100%" (
+  chances: Chances,
+  hand: Hand,
+) {
+  var words: List<Text> = ["trips", hand.day(3), "2-day"]
+  for (halves, notation) in chances { words.push(notation.write(500 * halves)) }
+  if each(false, true) { words.extend(["in", "storm"]) }
+
+  message = mistake("scenario storm 100%\n{hand.line(words)}")
+  if chances.sum(chance => Int(chance.0)) != 2 {
+    expect message.starts_with("line 2: the chances of 0, 1, 2... trips add up to ")
+  } else if chances.size == 1 {
+    expect message.starts_with("line 2: a lone 100% ")
+  } else {
+    expect message == "none"
+  }
+}
+
 test "every kind of line end counts as one line" (lines: List<BlockLine>) {
   text = lines.map(line => line.text()).join("")
   expect mistake("{text}blok").starts_with("line {lines.size + 1}: ")
