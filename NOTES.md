@@ -24,6 +24,7 @@
 11. What holds of a week holds in each scenario, and covered and uncovered trips still add up overall.
 12. A booked trip never counts as an opening, covered or uncovered.
 13. Booked trips change nothing for a plan without `flying`: it gets the same report, as quickly.
+14. A trips line whose only chance is 100%, however that's written, is refused and never guessed at.
 
 ## Other rules
 - Exactly one scenario happens, for the whole week. Within it, each day and each length opens
@@ -67,6 +68,7 @@
 - A plan is refused if it has no trips line at all, or gives odds twice for one day and length, either
   without `in` or for one scenario. `in storm,storm` gives them twice, as `Mon,Mon` does. A plan with
   no blocks is accepted. A length or a number of people has to fit in 32 bits.
+- A lone chance that isn't 100% is refused for its total. A scenario's chance may be 100%.
 - A plan is refused if a booked trip doesn't fit inside its block, or shares a day with another on its
   line, even if that's after Sunday. The same `flying` part twice is such an overlap. Booked trips
   don't make up for the lack of a trips line.

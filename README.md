@@ -27,6 +27,10 @@ Name a file, or `-` for standard input. A plan with a mistake is refused, with e
     block Sat 4-day                   # A block can run past Sunday, and so can its trips.
     trips Mon-Fri 3-day 70% 25% 5%    # On each of these days, the chances that 0, 1 or 2 open.
     trips Sat,Sun 1-day 2/3 1/3       # Write 25%, 0.25 or 1/4. A line has to add up to 100%.
+    trips Wed 2-day 100% 0%           # No such trip opens.
+    trips Thu 2-day 0% 100%           # One is certain to.
+
+A trips line whose only chance is 100% could mean either of the last two, so it's refused.
 
 The week runs from Monday to Sunday. For a block that began last week, give the first day on which
 the person is free, and the days that they have left then. Each day and each length is taken to be
@@ -126,6 +130,7 @@ A *forecast* is one scenario's week under one rule. A plan with no scenario line
   length are read, it's refused if it would outlast the block or overlap another, and only then.
 - A trips line's odds are exactly the chances that were read from it. The line is refused for its
   total if that isn't 100%, and only then. The same goes for the total of the scenarios' chances.
+- A trips line that's accepted has at least two chances, so it's never a lone 100%.
 - A scenario has the plan's blocks, its own odds where it gives them, and the usual odds for every
   other day and length.
 

@@ -12,8 +12,9 @@ import ./week { Length }
 
 // Computes the exact odds that standby crew can cover a week's trips. A plan has lines such as
 // "block Mon 5-day x2" for two people's standby, and "trips Mon-Fri 3-day 70% 25% 5%" for the
-// chances that 0, 1 or 2 such trips open on each of those days. For a week that may bring a storm,
-// add "scenario calm 80%" and "scenario storm 20%". Exactly one happens, for the whole week, and
+// chances that 0, 1 or 2 such trips open on each of those days. Write "100% 0%" for no trip, and
+// "0% 100%" for one certain trip. A lone "100%" is refused. For a week that may bring a storm, add
+// "scenario calm 80%" and "scenario storm 20%". Exactly one happens, for the whole week, and
 // "trips Thu-Fri 3-day 10% 40% 50% in storm" replaces the usual odds in that one. The report
 // weights the scenarios by their chances, and picks one rule and one start for all of them.
 // A block line may end in trips that are already booked, as in "block Mon 7-day x2 flying Sat 1-day

@@ -88,7 +88,7 @@ test "so it is at a busy base with booked trips" (
 
 test "the first line whose booked trips can't be flown is refused" (blocks: Blocks) with scenarios {
   with_tool(() => {
-    outcome = run_command("-", input: plan_text(blocks, []) + "trips Mon 1-day 1")
+    outcome = run_command("-", input: plan_text(blocks, []) + "trips Mon 1-day 1 0")
     if blocks.find_where(block => block.person() is none) is some(at) {
       expect outcome.exit_code == 2 and outcome.stdout == ""
       expect outcome.stderr.starts_with("standby: line {at + 1}: the ")
@@ -266,7 +266,7 @@ test "a block of over 7 days puts everybody who outlasts any trip in one column"
     expect days_left_header("--extra 12", trips + "block Sun 7-day") == "Day 7 left Total"
 
     // A line names its length even if no such trip can open.
-    never_opens = "trips Tue 7-day 1\nblock Sat 8-day"
+    never_opens = "trips Tue 7-day 1 0\nblock Sat 8-day"
     expect days_left_header("", trips + never_opens) == "Day 7 left 8+ left Total"
 
     // Nobody has more days than the longest trip, so there's no such column.
@@ -423,7 +423,7 @@ const calm_or_charter = """
   scenario charter 10%
   trips Mon-Sun 2-day 50% 50%
   trips Wed 4-day 20% 80% in charter
-  trips Sat,Sun 2-day 100% in charter
+  trips Sat,Sun 2-day 100% 0% in charter
   """
 
 const calm_or_charter_report: [u8] = embed "../test/reports/calm-or-charter.txt"
@@ -452,7 +452,7 @@ test "--scenario needs a declared name, and no mistake in any scenario" with sce
         stderr: "standby: the plan doesn't declare a scenario \"flu\"\n",
       }
 
-    expect run_command("- --scenario calm", input: "{calm_or_storm}\ntrips Thu 2-day 1 in storm")
+    expect run_command("- --scenario calm", input: "{calm_or_storm}\ntrips Thu 2-day 1 0 in storm")
       == CommandResult {
         exit_code: 2,
         stderr: "standby: line 11: Thu already has odds for 2-day trips in storm\n",
@@ -553,7 +553,22 @@ test "a lone 100% is refused, and the message says what to write" with scenarios
 
     plan = "block Mon 5-day\nscenario calm 100%\ntrips Mon 1-day 2/2  # One for sure.\n"
     expect run_command("-", input: plan) == lone_chance_refusal(3)
+
+    // That's so even in a scenario that isn't reported.
+    charter = calm_or_charter.replace("100% 0%", "100%")
+    expect run_command(each("-", "- --scenario calm"), input: charter) == lone_chance_refusal(7)
   })
+}
+
+test "--help shows how to write no trip, and a certain one" with scenarios {
+  with_tool(() => expect run_command("--help").stdout.contains(each("100% 0%", "0% 100%")))
+}
+
+const certain_in_storm_report: [u8] = embed "../test/reports/certain-in-storm.txt"
+
+test "a whole report for a trip that's certain in a storm" with scenarios {
+  plan = "{usual_two_day_trips}\ntrips Thu 2-day 0% 100% in storm\n"
+  expect_report("", plan, certain_in_storm_report)
 }
 
 test "each start is tried for the extra block" with scenarios {

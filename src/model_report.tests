@@ -25,7 +25,8 @@ pub fn plan_text(blocks: [Block], draws: [Draw], scenarios: [Scenario] = []) -> 
 }
 
 fn trips_line(draw: Draw) -> Text {
-  chances = draw.shares.map(share => "{share}/{draw.shares.sum()}").join(" ")
+  var chances = draw.shares.map(share => "{share}/{draw.shares.sum()}").join(" ")
+  if draw.shares.size == 1 { chances.add(" 0") }  // A lone 100% is refused.
   "trips {days[draw.day]} {draw.length}-day {chances}"
 }
 

@@ -207,7 +207,15 @@ fn parse_count(digits: Str?) -> Length? { Length.of(try (try digits).parse_digit
 
 fn parse_odds(words: [Str]) -> Odds {
   chances = words.map(word => read_chance(word))
-  Odds(chances) catch e { fail wrong_total("0, 1, 2... trips", e.sum) }
+  odds = Odds(chances) catch e { fail wrong_total("0, 1, 2... trips", e.sum) }
+  if odds.weights.size < 2 {
+    fail Mistake {
+      message: "a lone 100% could be read either way, so write 100% 0% for no trip, "
+        + "or 0% 100% for one certain trip",
+    }
+  }
+
+  odds
 }
 
 fn wrong_total(what: Str, sum: Fraction) -> Mistake {

@@ -44,7 +44,7 @@ test "a mistake is reported with its line" {
   expect mistake("block Mon 0-day") == `line 1: expected a length, such as 3-day, but found "0-day"`
   expect mistake("block Mon 3-day x0")
     == `line 1: expected a number of people, such as x2, but found "x0"`
-  expect mistake("trips Sat-Mon 1-day 1")
+  expect mistake("trips Sat-Mon 1-day 1 0")
     == `line 1: expected a range that runs forward between Mon and Sun, but found "Sat-Mon"`
   expect mistake("trips Mon 1-day half")
     == `line 1: expected a chance, such as 25%, 0.25 or 1/4, but found "half"`
@@ -53,7 +53,7 @@ test "a mistake is reported with its line" {
 test "odds have to be complete, and given once" {
   expect mistake("trips Mon 1-day 30%")
     == "line 1: the chances of 0, 1, 2... trips add up to 30%, and not to 100%"
-  expect mistake("trips Mon-Fri 1-day 1\ntrips Fri 1-day 0 1")
+  expect mistake("trips Mon-Fri 1-day 1 0\ntrips Fri 1-day 0 1")
     == "line 2: Fri already has odds for 1-day trips"
   expect mistake("block Mon 3-day") == "the plan has no trips line, so there's nothing to cover"
 }
@@ -231,7 +231,7 @@ test "scenarios keep the order in which they're declared, even after the lines t
 }
 
 test "a scenario line has a name, and a chance above 0" {
-  expect mistake("scenario storm 100%\ntrips Mon 1-day 1 in storm") == "none"
+  expect mistake("scenario storm 100%\ntrips Mon 1-day 1 0 in storm") == "none"
   expect mistake(each("scenario", "scenario storm", "scenario big storm 1"))
     == "line 1: expected a line such as: scenario storm 20%"
   expect mistake("scenario storm 0/5") == `line 1: expected a chance above 0, but found "0/5"`
@@ -241,15 +241,15 @@ test "a scenario line has a name, and a chance above 0" {
 
 test "a name is a small letter, and then small letters, digits or hyphens" {
   name = each("Storm", "stOrm", "2nd", "-a", "a_b", "föhn")
-  expect mistake(each("scenario {name} 1", "trips Mon 1-day 1 in calm,{name}"))
+  expect mistake(each("scenario {name} 1", "trips Mon 1-day 1 0 in calm,{name}"))
     == "line 1: expected a name in small letters, such as storm or flu-2, but found \"{name}\""
 }
 
 test "`in` comes after the chances, and has one word of names" {
   expect mistake("trips Mon 1-day {each("in storm", "1 in", "1 in storm, flu", "in storm 1")}")
     == "line 1: expected a line such as: trips Mon 3-day 70% 30% in storm,flu"
-  expect mistake("trips Mon 1-day 1 in storm,").ends_with(`but found ""`)
-  expect mistake("trips Mon 1-day 1 in storm in flu").ends_with(`but found "in"`)
+  expect mistake("trips Mon 1-day 1 0 in storm,").ends_with(`but found ""`)
+  expect mistake("trips Mon 1-day 1 0 in storm in flu").ends_with(`but found "in"`)
 }
 
 const two_scenarios = "scenario calm 80%\nscenario storm 20%\n"
@@ -257,9 +257,9 @@ const two_scenarios = "scenario calm 80%\nscenario storm 20%\n"
 test "a name has to be declared, and only once" {
   expect mistake(two_scenarios + "scenario calm 80%")
     == `line 3: the scenario "calm" is already declared`
-  expect mistake(two_scenarios + "trips Mon 1-day 1 in storm,flu\ntrips Tue 1-day 1 in fog,flu")
+  expect mistake(two_scenarios + "trips Mon 1-day 1 0 in storm,flu\ntrips Tue 1-day 1 0 in fog,flu")
     == `line 3: the plan doesn't declare a scenario "flu"`
-  expect mistake("trips Mon 1-day 1 in storm")
+  expect mistake("trips Mon 1-day 1 0 in storm")
     == `line 1: the plan doesn't declare a scenario "storm"`
 }
 
@@ -271,19 +271,19 @@ test "odds are given once for a day, a length and a scenario" {
       trips Thu-Fri 1-day 10% 90% in storm
       """
   ) == "line 5: Thu already has odds for 1-day trips in storm"
-  expect mistake(two_scenarios + "trips Mon 1-day 1 in storm,storm")
+  expect mistake(two_scenarios + "trips Mon 1-day 1 0 in storm,storm")
     == "line 3: Mon already has odds for 1-day trips in storm"
 
   // Two lines without `in` clash even if every scenario replaces them.
   expect mistake(
-    two_scenarios + "trips Mon 1-day 1 in calm,storm\ntrips Mon 1-day 1\ntrips Mon 1-day 1"
+    two_scenarios + "trips Mon 1-day 1 0 in calm,storm\ntrips Mon 1-day 1 0\ntrips Mon 1-day 1 0"
   ) == "line 5: Mon already has odds for 1-day trips"
 }
 
 test "scenarios have to add up to 100%, and the plan still needs a trips line" {
   expect mistake("block Mon 5-day\nscenario calm 70%\nscenario storm 20%\ntrips Mon 1-day 50% 50%")
     == "the chances of the scenarios add up to 90%, and not to 100%"
-  expect mistake(two_scenarios + "scenario flu 1/3\ntrips Mon 1-day 1")
+  expect mistake(two_scenarios + "scenario flu 1/3\ntrips Mon 1-day 1 0")
     == "the chances of the scenarios add up to 4/3, and not to 100%"
   expect mistake(two_scenarios) == "the plan has no trips line, so there's nothing to cover"
 }
@@ -292,7 +292,7 @@ test "a block line may end in booked trips, in any order" {
   plan = parse_plan("""
     block Mon 7-day x2 flying Sat 1-day flying monday 2-day  # flying Wed 1-day
     block Sat 5-day flying Mon 1-day
-    trips Mon 1-day 1
+    trips Mon 1-day 1 0
     """).usual
 
   expect plan.blocks.value.map(block => (block.window, block.people))
