@@ -4,6 +4,7 @@ import ./blend { Blend }
 import ./fraction { find_least }
 import ./rules { Rule }
 import ./scenario { WholePlan }
+import ./spread { StateLimit }
 import ./week { Day, Length, days_in_week }
 
 // `best` is a position in `forecasts`.
@@ -45,49 +46,53 @@ pub fn Choice.improves_on(self, other: Blend) -> Bool {
   @winner().uncovered().compare(other.uncovered()) < 0
 }
 
-pub fn compare_rules(plan: WholePlan) -> Choice {
+pub fn compare_rules(plan: WholePlan, limit: StateLimit) -> Choice {
   // Each rule's forecast is at that rule's position.
   claim if succeeds { result.forecasts.size == Rule.all.size }
   claim if succeeds {
-    every rule: Rule { identical(result.forecasts[Int(rule)], Blend(plan, rule)) }
+    every rule: Rule {
+      identical(result.forecasts[Int(rule)], Blend(plan, rule, limit))
+    }
   }
 
   claim if succeeds {
     every rule: Rule {
-      result.winner().uncovered().is_at_most(Blend(plan, rule).uncovered())
+      result.winner().uncovered().is_at_most(Blend(plan, rule, limit).uncovered())
     }
   }
 
   claim if succeeds {
-    identical(result.winner(), Blend(plan, result.winner().rule))
+    identical(result.winner(), Blend(plan, result.winner().rule, limit))
   }
 
-  Choice(Rule.all.map(rule => Blend(plan, rule)))
+  Choice(Rule.all.map(rule => Blend(plan, rule, limit)))
 }
 
 // Tries one extra block on each day. The forecasts are in the order of their starts, from Monday.
-pub fn compare_starts(plan: WholePlan, rule: Rule, length: Length) -> Choice {
+pub fn compare_starts(plan: WholePlan, rule: Rule, length: Length, limit: StateLimit) -> Choice {
   claim if succeeds { result.forecasts.size == days_in_week }
   claim if succeeds {
     every start: Day {
-      identical(result.forecasts[start], Blend(plan.with_block(start, length), rule))
+      identical(result.forecasts[start], Blend(plan.with_block(start, length), rule, limit))
     }
   }
 
   claim if succeeds {
-    identical(result.winner(), Blend(plan.with_block(result.best, length), rule))
+    identical(result.winner(), Blend(plan.with_block(result.best, length), rule, limit))
   }
 
   claim if succeeds {
     every start: Day {
       result.winner()
         .uncovered()
-        .is_at_most(Blend(plan.with_block(start, length), rule).uncovered())
+        .is_at_most(Blend(plan.with_block(start, length), rule, limit).uncovered())
     }
   }
 
   var forecasts = List<Blend>()
-  for start in 0..days_in_week { forecasts.push(Blend(plan.with_block(start, length), rule)) }
+  for start in 0..days_in_week {
+    forecasts.push(Blend(plan.with_block(start, length), rule, limit))
+  }
 
   Choice(forecasts)
 }

@@ -7,7 +7,7 @@ import ./parse { parse_plan, undeclared }
 import ./report { Style }
 import ./rules { Rule }
 import ./scenario { WholePlan }
-import ./spread { TooBig, max_states }
+import ./spread { StateLimit, TooBig, max_states }
 import ./week { Length }
 
 // Computes the exact odds that standby crew can cover a week's trips. A plan has lines such as
@@ -34,36 +34,42 @@ Options is cli.Cli {
 }
 
 // The report is on the rule that was named, or else on the best.
-spec fn is_reported(forecast: Blend, plan: WholePlan, rule: Rule?) -> Bool {
-  compare_rules(plan) returns by_rule
-    and Blend(plan, rule else by_rule.winner().rule) returns reported
+spec fn is_reported(forecast: Blend, plan: WholePlan, rule: Rule?, limit: StateLimit) -> Bool {
+  compare_rules(plan, limit) returns by_rule
+    and Blend(plan, rule else by_rule.winner().rule, limit) returns reported
     and identical(forecast, reported)
 }
 
-fn full_report(plan: WholePlan, rule: Rule?, extra: Length, style: Style) -> Text {
-  claim before report.rules_compared(choice, _) { identical(choice, compare_rules(plan)) }
-  claim before report.trips_by_day(forecast, _) { is_reported(forecast, plan, rule) }
-  claim before report.cover_by_length(forecast, _, _) { is_reported(forecast, plan, rule) }
-  claim before report.people_free(forecast, _, _) { is_reported(forecast, plan, rule) }
-  claim before report.morning_odds(forecast, _, _) { is_reported(forecast, plan, rule) }
+fn full_report(
+  plan: WholePlan,
+  rule: Rule?,
+  extra: Length,
+  style: Style,
+  limit: StateLimit,
+) -> Text {
+  claim before report.rules_compared(choice, _) { identical(choice, compare_rules(plan, limit)) }
+  claim before report.trips_by_day(forecast, _) { is_reported(forecast, plan, rule, limit) }
+  claim before report.cover_by_length(forecast, _, _) { is_reported(forecast, plan, rule, limit) }
+  claim before report.people_free(forecast, _, _) { is_reported(forecast, plan, rule, limit) }
+  claim before report.morning_odds(forecast, _, _) { is_reported(forecast, plan, rule, limit) }
 
   // The extra block is tried on the same plan under that rule, and is set beside that forecast.
   claim before report.starts_compared(without, starts, length, _) {
-    is_reported(without, plan, rule)
-      and identical(starts, compare_starts(plan, without.rule, extra))
+    is_reported(without, plan, rule, limit)
+      and identical(starts, compare_starts(plan, without.rule, extra, limit))
       and length == extra
   }
 
   // Each scenario's row is under that same rule, and the same choice of start.
   claim before report.by_scenario(scenarios, without, starts, _) {
     scenarios == plan.scenarios
-      and is_reported(without, plan, rule)
-      and identical(starts, compare_starts(plan, without.rule, extra))
+      and is_reported(without, plan, rule, limit)
+      and identical(starts, compare_starts(plan, without.rule, extra, limit))
   }
 
-  by_rule = compare_rules(plan)
+  by_rule = compare_rules(plan, limit)
   shown = by_rule.forecasts[if rule is some(named) { Int(named) } else { by_rule.best }]
-  by_start = compare_starts(plan, shown.rule, extra)
+  by_start = compare_starts(plan, shown.rule, extra, limit)
   var sections: List<Text> = [
     report.rules_compared(by_rule, style),
     report.trips_by_day(shown, style),
@@ -99,7 +105,7 @@ fn main() -> u8 {
 
   style = if options.exact { Style.exact } else { :rounded }
   extra = options.extra else plan.usual.longest()
-  output = full_report(plan, options.rule, extra, style) catch TooBig {} {
+  output = full_report(plan, options.rule, extra, style, max_states) catch TooBig {} {
     return refuse(too_big_message())
   }
 
