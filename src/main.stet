@@ -47,6 +47,11 @@ fn full_report(
   style: Style,
   limit: StateLimit,
 ) -> Text {
+  // If a rule is named, it's refused just if one of that rule's own forecasts is.
+  claim if rule is some(named) {
+    fails == (Blend(plan, named, limit) fails or compare_starts(plan, named, extra, limit) fails)
+  }
+
   claim before report.rules_compared(choice, _) { identical(choice, compare_rules(plan, limit)) }
   claim before report.trips_by_day(forecast, _) { is_reported(forecast, plan, rule, limit) }
   claim before report.cover_by_length(forecast, _, _) { is_reported(forecast, plan, rule, limit) }
