@@ -18,13 +18,15 @@
    one that's picked.
 8. Counting people together changes no chance, no number of trips and no choice of rule or start.
 9. A run prints the whole exact report or refuses. It never drops a way that the week could go in
-   order to fit.
+   order to fit. The one exception: with `--rule`, another rule's row in the first table may read
+   `too big`, and then has no numbers.
 10. Every overall chance and expected number is exactly the scenarios' own, weighted by their chances,
     under the same rule and the same start.
 11. What holds of a week holds in each scenario, and covered and uncovered trips still add up overall.
 12. A booked trip never counts as an opening, covered or uncovered.
 13. Booked trips change nothing for a plan without `flying`: it gets the same report, as quickly.
 14. A trips line whose only chance is 100%, however that's written, is refused and never guessed at.
+15. No rule is called best unless all four were worked out.
 
 ## Other rules
 - Exactly one scenario happens, for the whole week. Within it, each day and each length opens
@@ -48,7 +50,8 @@
   in who is counted together.
 - A base that's too big is refused, with exit code 2, nothing on standard output, and a message that
   says "too big" and what to cut down. The limit depends only on the plan and the options. One forecast
-  that passes it is enough, even if it's for a rule that isn't reported, or for the extra block. Each
+  that passes it is enough, even if it's for the extra block. With `--rule`, only that rule's forecasts
+  count. Without it, all four rules' do, and the message always adds that `--rule` may help. Each
   scenario has the whole limit to itself, and with `--scenario` only the named one counts.
 - A day's openings are all known that morning. A trip that isn't covered on its day is lost, and
   doesn't wait for the next.

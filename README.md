@@ -104,6 +104,11 @@ each day on which a block ends or a booked trip leaves. **A plan is refused as t
 of the extra block. Cut down the people, the different blocks, the lengths of trip or the chances on a
 trips line.
 
+Naming a rule may help too, since with `--rule` only that rule's forecasts can refuse a plan. Another
+rule that passes the limit keeps its row in the first table, which reads `too big`, `-` and `-`, and
+then no rule is marked best. The rest of the report is whole, and the exit code is 0. Such a rule is
+still tried up to the limit, which takes as much time and memory as a refusal does.
+
 | Base, with trips of 1 to 4 days | Most openings a day | Time | Memory |
 |-|-:|-:|-:|
 | the example's 9 people | 6 | under 0.1 s | 1 MB |
@@ -117,9 +122,9 @@ Long blocks are cheap only if they still have more days than the longest trip on
 trip can make a small base too big. The limit counts states and not bytes, so a plan with very many
 different blocks, or very long fractions, can take more memory than this.
 
-The limit applies to each scenario separately. One that passes it refuses the plan, but with
-`--scenario` only the named one counts. A run takes the time of its scenarios added up, and the
-memory of the largest, plus about 0.1 MB for each scenario's results.
+The limit applies to each scenario separately. A rule is too big if it passes the limit in any of them,
+but with `--scenario` only the named one counts. A run takes the time of its scenarios added up, and
+the memory of the largest, plus about 0.1 MB for each scenario's results.
 
 ## What's proved
 A *forecast* is one scenario's week under one rule. A plan with no scenario lines is one scenario at
@@ -163,13 +168,16 @@ A *forecast* is one scenario's week under one rule. A plan with no scenario line
   openings. A loss in a very rare scenario still counts, even if it's printed as 0.0000.
 - No other rule of the four, and no other start under the reported rule, leaves fewer weighted
   uncovered trips in the week than the one that's picked. A tie goes to the first.
-- The first table is made from the forecasts under all four rules. The other tables, and the starts
-  that are tried for the extra block, use the rule that `--rule` names, or else the best.
+- The first table is made from the forecast of every rule that isn't too big, and a best rule is picked
+  only from all four. The other tables, and the starts that are tried for the extra block, use the rule
+  that `--rule` names, or else the best.
+- With `--rule`, a plan is refused as too big just if one of that rule's forecasts is, with or without
+  the extra block. Without `--rule`, there's a report only if none of the four rules is too big.
 
 **Where the proofs stop.** They start once the plan and the options have been read, and don't cover
 which number is printed where, or how. Rounding to the nearest last place, with a half going up, is
 proved, but its use in the report is only tested. They don't say that a run finishes or fits in memory,
-or that a plan isn't wrongly refused as too big. src/roster.stet, src/history.stet and the spec
+or that a forecast isn't wrongly found too big. src/roster.stet, src/history.stet and the spec
 functions of src/block.stet define what playing out a week means, so read them as part of the claims.
 
 ## What's only tested
@@ -186,9 +194,11 @@ message is exact. On plans without scenarios, they check that each cell of the u
 exact one rounded, apart from the Covered column. That's the rounded openings less the rounded
 uncovered trips, so that its row adds up, and may be one off in the last place.
 
-That a plan is refused only past the limit is tested with small limits. test/too_big.sh checks the
-refusal at the real one, test/too_big_storm.sh that one scenario is enough to cause it, and
-slow/one_gigabyte.sh that a base of 1 GB is answered. Time and memory were measured by hand.
+That a forecast is too big only past the limit is tested with small limits, as is the printing of a
+`too big` row and of no "best" beside it. test/too_big.sh checks the refusal at the real limit,
+test/too_big_storm.sh that one scenario is enough to cause it, test/named_rule.sh that a rule which
+isn't the named one doesn't, and slow/one_gigabyte.sh that a base of 1 GB is answered. Time and memory
+were measured by hand.
 
 The other messages for mistakes, the rules' summaries and the spacing of the tables are tested by
 examples. That a denominator divides exactly when it's reduced is checked on every call.

@@ -2,7 +2,7 @@ import cli
 import io
 import system
 import ./blend { Blend }
-import ./choice { compare_rules, compare_starts }
+import ./choice { ByRule, compare_beside, compare_rules, compare_starts }
 import ./parse { parse_plan, undeclared }
 import ./report { Style }
 import ./rules { Rule }
@@ -21,6 +21,8 @@ import ./week { Length }
 // flying Mon 2-day". Each leaves on the first such weekday of the block, has to fit inside it, and
 // can't overlap another. Everybody on the line flies them, and their days left count up to the day
 // before the next one. A booked trip isn't an opening.
+// If a base is refused as too big, --rule may help. Another rule that's too big then has no numbers
+// in its row, and no rule is marked best.
 data Options {
   plan: cli.FileOrDash,  // the plan's file, or - for standard input
   rule: Rule?,           // the rule to report on, in place of the best
@@ -35,9 +37,12 @@ Options is cli.Cli {
 
 // The report is on the rule that was named, or else on the best.
 spec fn is_reported(forecast: Blend, plan: WholePlan, rule: Rule?, limit: StateLimit) -> Bool {
-  compare_rules(plan, limit) returns by_rule
-    and Blend(plan, rule else by_rule.winner().rule, limit) returns reported
-    and identical(forecast, reported)
+  match rule {
+    some(named) => Blend(plan, named, limit) returns reported and identical(forecast, reported)
+    none => compare_rules(plan, limit) returns by_rule
+      and Blend(plan, by_rule.winner().rule, limit) returns reported
+      and identical(forecast, reported)
+  }
 }
 
 fn full_report(
@@ -52,7 +57,12 @@ fn full_report(
     fails == (Blend(plan, named, limit) fails or compare_starts(plan, named, extra, limit) fails)
   }
 
-  claim before report.rules_compared(choice, _) { identical(choice, compare_rules(plan, limit)) }
+  // Otherwise all four rules have to fit.
+  claim if rule is none and succeeds {
+    every each: Rule { Blend(plan, each, limit) succeeds }
+  }
+
+  claim before report.rules_compared(by_rule, _) { by_rule.is_for(plan, limit) }
   claim before report.trips_by_day(forecast, _) { is_reported(forecast, plan, rule, limit) }
   claim before report.cover_by_length(forecast, _, _) { is_reported(forecast, plan, rule, limit) }
   claim before report.people_free(forecast, _, _) { is_reported(forecast, plan, rule, limit) }
@@ -72,8 +82,14 @@ fn full_report(
       and identical(starts, compare_starts(plan, without.rule, extra, limit))
   }
 
-  by_rule = compare_rules(plan, limit)
-  shown = by_rule.forecasts[if rule is some(named) { Int(named) } else { by_rule.best }]
+  (shown, by_rule) = if rule is some(named) {
+    forecast = Blend(plan, named, limit)
+    (forecast, compare_beside(forecast, plan, limit))
+  } else {
+    choice = compare_rules(plan, limit)
+    (copy choice.winner(), ByRule.complete(choice))
+  }
+
   by_start = compare_starts(plan, shown.rule, extra, limit)
   var sections: List<Text> = [
     report.rules_compared(by_rule, style),
@@ -91,9 +107,10 @@ fn full_report(
   sections.join("\n")
 }
 
-fn too_big_message() -> Text {
+fn too_big_message(rule: Rule?) -> Text {
   "the base is too big: its crew could be in more than {max_states.with_commas()} states at once. "
     + "Cut down the people, the different blocks, the lengths of trip or the chances on a line."
+    + if rule is none { " Naming a rule with --rule may help." } else { "" }
 }
 
 fn refuse(message: Str) -> u8 { io.report(2, "standby: {system.unquoted_line(message)}") }
@@ -111,7 +128,7 @@ fn main() -> u8 {
   style = if options.exact { Style.exact } else { :rounded }
   extra = options.extra else plan.usual.longest()
   output = full_report(plan, options.rule, extra, style, max_states) catch TooBig {} {
-    return refuse(too_big_message())
+    return refuse(too_big_message(options.rule))
   }
 
   io.with_stdout(add => add(output)) catch e {

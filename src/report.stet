@@ -1,9 +1,10 @@
 // Lays out the results as tables.
 import unicode { Align, format_table }
 import ./blend { Blend }
-import ./choice { Choice }
+import ./choice { ByRule, Choice }
 import ./forecast { DayForecast, Forecast, total }
 import ./fraction { Fraction, decimal_text, whole }
+import ./rules { Rule }
 import ./scenario { Scenario }
 import ./tally { Tally }
 import ./week { Day, Length, day_names, days_in_week }
@@ -68,11 +69,18 @@ fn week_row(name: Str, blend: Blend, is_best: Bool, style: Style) -> List<Text> 
   cells
 }
 
-pub fn rules_compared(choice: Choice, style: Style) -> Text {
+pub fn rules_compared(by_rule: ByRule, style: Style) -> Text {
   var rows = List<List<Text>>(), legend = ""
-  for at, forecast in choice.forecasts {
-    rows.push(week_row(forecast.rule.name, forecast, choice.is_best(at), style))
-    legend.add("  {forecast.rule.name}: {forecast.rule.summary}\n")
+  for at, rule in Rule.all {
+    rows.push(match by_rule {
+      :complete(choice) => week_row(rule.name, choice.forecasts[at], choice.is_best(at), style)
+      :partial(forecasts) => match forecasts[at] {
+        some(forecast) => week_row(rule.name, forecast, false, style)
+        none => row(rule.name, ["too big", "-", "-"])
+      }
+    })
+
+    legend.add("  {rule.name}: {rule.summary}\n")
   }
 
   section("Assignment rules over the week", week_header("Rule"), rows) + legend

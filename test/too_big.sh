@@ -14,3 +14,12 @@ cat message
 [ "$code" = 2 ]
 [ ! -s out ]
 grep -q 'too big: .* 3,000,000 states .* Cut down the people' message
+grep -qF 'Naming a rule with --rule may help.' message
+
+# It's too big for the named rule too, so there's no such hint.
+code=0
+"$PROGRAM" plan --rule matching > out 2> message || code=$?
+cat message
+[ "$code" = 2 ]
+[ ! -s out ]
+grep -q 'too big: .* the chances on a line\.$' message
