@@ -1,11 +1,5 @@
 # Notes
 
-## Open questions about the spec
-- May a booked trip run past the end of its block, or share a day with another on the same line? The
-  ticket for `flying` gives each person "each of those trips", and only refuses a malformed part. But
-  SPEC.md says that nobody is assigned to overlapping trips or to one that outlasts their block, so
-  such a line is refused, with exit code 2 and its number.
-
 ## Rules that must always hold
 1. Nobody is assigned to overlapping trips, whether they're booked or they open.
 2. Nobody is assigned to a trip that outlasts their block, whether it's booked or it opens.

@@ -64,8 +64,9 @@ extra block's default length, and whether a block has more than 7 days, go by th
 written. The extra block has no booked trips.
 
 Nobody may have trips that overlap, or one that outlasts their block, so **a line whose booked trips
-do either is refused.** If a trip really runs past the last day of standby, lengthen the block to end
-with it.
+do either is refused.** If a trip really runs past the last day of standby, shorten the trip to end
+with the block: for a 4-day trip, write `block Mon 5-day flying Fri 1-day`. Leave out a trip that starts
+after the block's last day.
 
 ## Scenarios
 Standby is for bad weeks, when many trips open for days running. Blending a storm into each line's

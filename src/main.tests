@@ -571,6 +571,22 @@ test "a whole report for booked trips in every scenario" with scenarios {
   expect_report("--extra 3", plan, booked_in_storm_report)
 }
 
+const shortened_trip_report: [u8] = embed "../test/reports/shortened-trip.txt"
+
+test "a booked trip that outlasts its block is refused until it's shortened" with scenarios {
+  plan = "\u{feff}block Mon 5-day\nblock Wed 5-day\n"
+    + "block Mon 5-day flying Fri 1-day  # Zoë’s trip really lasts 4\u{a0}days.\n"
+    + "trips Mon-Sun 1-day 50% 50%\ntrips Mon-Sun 2-day 50% 50%\n"
+  expect_report("", plan, shortened_trip_report)
+
+  with_tool(() => {
+    expect run_command("-", input: plan.replace("Fri 1-day", "Fri 4-day")) == CommandResult {
+      exit_code: 2,
+      stderr: "standby: line 3: the 4-day trip booked for Fri doesn't fit inside the block\n",
+    }
+  })
+}
+
 test "a malformed `flying` part is refused with its line" with scenarios {
   plan = "block Mon 3-day\nblock Mon 5-day x2 flying Wed\ntrips Mon 1-day 50% 50%\n"
   with_tool(() => {
