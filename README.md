@@ -68,6 +68,11 @@ do either is refused.** If a trip really runs past the last day of standby, shor
 with the block: for a 4-day trip, write `block Mon 5-day flying Fri 1-day`. Leave out a trip that starts
 after the block's last day.
 
+**A booked trip leaves within its block's first seven days,** since the line can't say which week is
+meant. So `block Mon 14-day flying Tue 2-day` is this Tuesday's trip. For a later one, leave it out and
+end the block the day before that trip, as in `block Mon 8-day` for next Tuesday's. Then give `--extra`,
+here `--extra 14`, to keep the extra block's length.
+
 ## Scenarios
 Standby is for bad weeks, when many trips open for days running. Blending a storm into each line's
 odds hides that pile-up, so give the storm its own scenario, as examples/storm.txt does.

@@ -587,6 +587,19 @@ test "a booked trip that outlasts its block is refused until it's shortened" wit
   })
 }
 
+test "a trip that's booked for a block's second week is given by ending the block" with scenarios {
+  trips = "trips Tue 1-day 0 1"
+  with_tool(() => {
+    this_week = section_of("", "block Mon 14-day flying Tue 2-day\n{trips}", "One extra")
+    expect this_week[0] == "One extra 14-day block (rule: tightest)"
+    expect this_week[2] == "None 1.0000 1.0000 0.00%"
+
+    next_week = section_of("--extra 14", "block Mon 8-day\n{trips}", "One extra")
+    expect next_week[0] == this_week[0]
+    expect next_week[2] == "None 0.0000 0.0000 100.00%"
+  })
+}
+
 test "a malformed `flying` part is refused with its line" with scenarios {
   plan = "block Mon 3-day\nblock Mon 5-day x2 flying Wed\ntrips Mon 1-day 50% 50%\n"
   with_tool(() => {
