@@ -610,6 +610,23 @@ test "a malformed `flying` part is refused with its line" with scenarios {
   })
 }
 
+test "a pasted line is refused with the code of the character that can't be seen" with scenarios {
+  with_tool(() => {
+    expect run_command("-", input: "block Mon\u{a0}5-day\ntrips Mon 1-day 50% 50%\n")
+      == CommandResult {
+        exit_code: 2,
+        stderr: "standby: line 1: expected a line such as: block Mon 5-day x2 "
+          + "(the line has U+00A0, which isn't ASCII)\n",
+      }
+
+    joined =
+      run_command("-", input: "block Mon 5-day  # Zoë\n\u{feff}trips Mon 1\u{2011}day 50% 50%\n")
+    expect joined.exit_code == 2 and joined.stdout == ""
+    expect joined.stderr.starts_with("standby: line 2: expected block, trips or scenario, ")
+    expect joined.stderr.ends_with(" (the line has U+FEFF, which isn't ASCII)\n")
+  })
+}
+
 const usual_two_day_trips = """
   block Mon 5-day
   scenario calm 80%
