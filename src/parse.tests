@@ -194,6 +194,53 @@ test "every kind of line end counts as one line" (lines: List<BlockLine>) {
   expect mistake("{text}blok").starts_with("line {lines.size + 1}: ")
 }
 
+// Any character beyond ASCII, apart from the three that end a line.
+type Foreign = Char
+  where Int(it) > 0x7f and it != '\u{85}' and it != '\u{2028}' and it != '\u{2029}'
+
+fn text_of(chars: List<Foreign>) -> Text { chars.map(char => "{char}").join("") }
+
+// It's in capitals, and has at least four digits.
+fn code_of(char: Char) -> Text {
+  var digits = "", rest = Int(char)
+  while rest > 0 or digits.size < 4 {
+    digits = "{"0123456789ABCDEF".char_list()[rest % 16]}{digits}"
+    rest /= 16
+  }
+
+  "U+{digits}"
+}
+
+const lines_of_each_kind: [Str; 4] = [
+  "",
+  "block Mon 5-day x2 flying Wed 2-day",
+  "trips Mon-Fri 1-day 50% .5 in a",
+  "scenario a 1/1",
+]
+
+test "a line with characters beyond ASCII is refused with its number, and the first one's code" (
+  earlier: List<BlockLine>,
+  place: u8,
+  first: Foreign,
+  later: List<Foreign>,
+  comment: List<Foreign>,
+) {
+  line = lines_of_each_kind[each(0, 1, 2, 3)]
+  at = place % (line.size + 1)
+  start = "\u{feff}" + earlier.map(block => block.text()).join("")
+  message = mistake("{start}{line[..at]}{first}{line[at..]}{text_of(later)}#{text_of(comment)}")
+  expect message.starts_with("line {earlier.size + 1}: ")
+  expect message.ends_with(" (the line has {code_of(first)}, which isn't ASCII)")
+}
+
+test "no code is given for a comment, a line end or a byte-order mark at the very start" (
+  comment: List<Foreign>,
+  end: LineEnd,
+) {
+  line = each("blok", "block Mon", "trips Mon 1-day 1", "trips Mon 1-day 0 1")
+  expect mistake("\u{feff}{line}{each("", "#{text_of(comment)}")}{end.text}") == mistake(line)
+}
+
 type Bottom = Int where 1 <= it <= 1000
 
 // Returns the total that's reported for these two chances, or none if they're accepted.
