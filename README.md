@@ -32,6 +32,10 @@ Name a file, or `-` for standard input. A plan with a mistake is refused, with e
 
 A trips line whose only chance is 100% could mean either of the last two, so it's refused.
 
+Outside its comment, a line has to be plain ASCII. Pasted text often has a no-break space or another
+character that you can't see, so the message for such a line gives the first one's code, as in `U+00A0`.
+A byte-order mark at the very start of the plan is ignored.
+
 The week runs from Monday to Sunday. For a block that began last week, give the first day on which
 the person is free, and the days that they have left then. Each day and each length is taken to be
 independent of the others, within a scenario. NOTES.md has the other assumptions.
@@ -195,10 +199,11 @@ small ones and ones that are busy on all seven days. The model also says which l
 booked trips.
 
 Generated tests also check that a plan means the same with any day names, ranges, notation for
-chances and line ends, that the advice shows a true fall, and that the total in a refused line's
-message is exact. On plans without scenarios, they check that each cell of the usual report is the
-exact one rounded, apart from the Covered column. That's the rounded openings less the rounded
-uncovered trips, so that its row adds up, and may be one off in the last place.
+chances and line ends, that the advice shows a true fall, and that a refused line's message has its
+exact total, or the code of its first character beyond ASCII. On plans without scenarios, they check
+that each cell of the usual report is the exact one rounded, apart from the Covered column. That's the
+rounded openings less the rounded uncovered trips, so that its row adds up, and may be one off in the
+last place.
 
 That a forecast is too big only past the limit is tested with small limits, as is the printing of a
 `too big` row and of no "best" beside it. test/too_big.sh checks the refusal at the real limit,

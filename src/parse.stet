@@ -31,7 +31,8 @@ type Use { first_line: Int, days: Days }
 pub fn parse_plan(text: Str) -> WholePlan {
   var draft = Draft { usual: no_trips() }
   for index, line in with_line_feeds(text).lines() {
-    draft.add_line(line, index + 1) catch e { fail e.on_line(index + 1) }
+    content = line.cut('#').0
+    draft.add_line(content, index + 1) catch e { fail e.with_code_from(content).on_line(index + 1) }
   }
 
   draft.finish()
@@ -39,6 +40,14 @@ pub fn parse_plan(text: Str) -> WholePlan {
 
 fn Mistake.on_line(self, number: Int) -> Mistake {
   Mistake { message: "line {number}: {@message}" }
+}
+
+// Adds the code of the first character beyond ASCII, which may be invisible or a look-alike.
+fn Mistake.with_code_from(self, content: Str) -> Mistake {
+  char = content.char_list().first_where(char => Int(char) > 0x7f) else return self
+  Mistake {
+    message: "{@message} (the line has U+{Int(char).hex(4).upper_ascii()}, which isn't ASCII)",
+  }
 }
 
 pub fn undeclared(name: Str) -> Mistake {
@@ -75,8 +84,9 @@ fn with_line_feeds(text: Str) -> Text {
   plain
 }
 
-fn Draft.add_line(edit self, line: Str, number: Int) {
-  words = line.cut('#').0.words().list()
+// `content` is the line without its comment.
+fn Draft.add_line(edit self, content: Str, number: Int) {
+  words = content.words().list()
   match words {
     [] => {}
     ["block", ..] => @blocks.push(parse_block(words[1..]))

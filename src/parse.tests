@@ -288,8 +288,10 @@ test "a scenario line has a name, and a chance above 0" {
 
 test "a name is a small letter, and then small letters, digits or hyphens" {
   name = each("Storm", "stOrm", "2nd", "-a", "a_b", "föhn")
+  code = if name == "föhn" { " (the line has U+00F6, which isn't ASCII)" } else { "" }
   expect mistake(each("scenario {name} 1", "trips Mon 1-day 1 0 in calm,{name}"))
     == "line 1: expected a name in small letters, such as storm or flu-2, but found \"{name}\""
+      + code
 }
 
 test "`in` comes after the chances, and has one word of names" {
