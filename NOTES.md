@@ -11,9 +11,8 @@
 7. Under the reported rule, no other start for the extra block leaves fewer trips uncovered than the
    one that's picked.
 8. Counting people together changes no chance, no number of trips and no choice of rule or start.
-9. A run prints the whole exact report or refuses. It never drops a way that the week could go in
-   order to fit. The one exception: with `--rule`, another rule's row in the first table may read
-   `too big`, and then has no numbers.
+9. A run prints the whole exact report or refuses, except that with `--rule` another rule's row in the
+   first table may read `too big`. No number drops a way that the week could go in order to fit.
 10. Every overall chance and expected number is exactly the scenarios' own, weighted by their chances,
     under the same rule and the same start.
 11. What holds of a week holds in each scenario, and covered and uncovered trips still add up overall.
