@@ -1,0 +1,80 @@
+// Decides which forecasts are made, and which of them each table of the report shows.
+import ./blend { Blend }
+import ./choice { ByRule, compare_beside, compare_rules, compare_starts }
+import ./report { Style }
+import ./rules { Rule }
+import ./scenario { WholePlan }
+import ./spread { StateLimit }
+import ./week { Length }
+
+// The report is on the rule that was named, or else on the best.
+spec fn is_reported(forecast: Blend, plan: WholePlan, rule: Rule?, limit: StateLimit) -> Bool {
+  match rule {
+    some(named) => Blend(plan, named, limit) returns reported and identical(forecast, reported)
+    none => compare_rules(plan, limit) returns by_rule
+      and Blend(plan, by_rule.winner().rule, limit) returns reported
+      and identical(forecast, reported)
+  }
+}
+
+pub fn full_report(
+  plan: WholePlan,
+  rule: Rule?,
+  extra: Length,
+  style: Style,
+  limit: StateLimit,
+) -> Text {
+  // If a rule is named, it's refused just if one of that rule's own forecasts is.
+  claim if rule is some(named) {
+    fails == (Blend(plan, named, limit) fails or compare_starts(plan, named, extra, limit) fails)
+  }
+
+  // Otherwise all four rules have to fit.
+  claim if rule is none and succeeds {
+    every each: Rule { Blend(plan, each, limit) succeeds }
+  }
+
+  claim before report.rules_compared(by_rule, _) { by_rule.is_for(plan, limit) }
+  claim before report.trips_by_day(forecast, _) { is_reported(forecast, plan, rule, limit) }
+  claim before report.cover_by_length(forecast, _, _) { is_reported(forecast, plan, rule, limit) }
+  claim before report.people_free(forecast, _, _) { is_reported(forecast, plan, rule, limit) }
+  claim before report.morning_odds(forecast, _, _) { is_reported(forecast, plan, rule, limit) }
+
+  // The extra block is tried on the same plan under that rule, and is set beside that forecast.
+  claim before report.starts_compared(without, starts, length, _) {
+    is_reported(without, plan, rule, limit)
+      and identical(starts, compare_starts(plan, without.rule, extra, limit))
+      and length == extra
+  }
+
+  // Each scenario's row is under that same rule, and the same choice of start.
+  claim before report.by_scenario(scenarios, without, starts, _) {
+    scenarios == plan.scenarios
+      and is_reported(without, plan, rule, limit)
+      and identical(starts, compare_starts(plan, without.rule, extra, limit))
+  }
+
+  (shown, by_rule) = if rule is some(named) {
+    forecast = Blend(plan, named, limit)
+    (forecast, compare_beside(forecast, plan, limit))
+  } else {
+    choice = compare_rules(plan, limit)
+    (copy choice.winner(), ByRule.complete(choice))
+  }
+
+  by_start = compare_starts(plan, shown.rule, extra, limit)
+  var sections: List<Text> = [
+    report.rules_compared(by_rule, style),
+    report.trips_by_day(shown, style),
+    report.cover_by_length(shown, plan.usual.trip_lengths(), style),
+    report.people_free(shown, plan.usual.merged_from(), style),
+    report.morning_odds(shown, plan.usual.trip_lengths(), style),
+    report.starts_compared(shown, by_start, extra, style),
+  ]
+
+  if plan.has_scenario_lines() {
+    sections.push(report.by_scenario(plan.scenarios, shown, by_start, style))
+  }
+
+  sections.join("\n")
+}
