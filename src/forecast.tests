@@ -60,7 +60,7 @@ test "the forecast agrees with playing out every week" (blocks: Blocks, draws: D
   expect_as_in_model(bookable(blocks), usable(draws), rule)
 }
 
-test "so it does in a crowded week, where each rule gives a different answer" {
+test "the forecast matches the model in a crowded week, where each rule gives a different answer" {
   blocks = [
     Block { start: 0, days: 2, people: 1 },
     Block { start: 0, days: 3, people: 1 },
@@ -76,12 +76,15 @@ test "so it does in a crowded week, where each rule gives a different answer" {
   expect Set.of(answers).size == Rule.all.size
 }
 
-test "so it does at a base that's busy on all seven days" (week: BusyWeek, rule: Rule) {
+test "the forecast matches the model at a base that's busy on all seven days" (
+  week: BusyWeek,
+  rule: Rule,
+) {
   (blocks, draws) = busy_base(week)
   expect_as_in_model(blocks, draws, rule)
 }
 
-test "so it does where every day may or may not run short, and the rules all differ" {
+test "the forecast matches the model where any day may run short, and the rules all differ" {
   day = BusyDay {
     blocks: [(4, 1), (4, 1)],
     sure: [0, 1, 0, 1],
@@ -99,7 +102,7 @@ test "so it does where every day may or may not run short, and the rules all dif
   expect forecasts[0].days.all(each => each.all_covered.exact_text().contains("/"))
 }
 
-test "so it does where blocks end just before, at and after the last day that a trip can reach" {
+test "the forecast matches the model where blocks end just before, at and after a trip's reach" {
   blocks = [6, 7, 8, 9].map(days => Block { start: 2, days, people: 1 })
   draws = [(4, 3), (5, 2), (5, 3), (6, 1), (6, 3)].map(((day, length)) => {
     Draw { day, length, shares: [3, 2, 1] }

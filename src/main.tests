@@ -1,14 +1,9 @@
 // These tests run the real main on a simulated machine.
 import server/scenarios { CommandResult, run_command, write_file }
-import ./model {
-  Block, BlockLength, Blocks, BusyWeek, Draw, Draws, Flights, Scenario, SmallDraw, bookable,
-  busy_base, usable,
-}
-import ./model_report { plan_text, tables }
 
 // This is small enough to work out by hand. Giving Monday's trip to the person with three days
 // leaves nobody for Tuesday's, so a rule that does that loses a trip one week in six.
-const two_people = """
+pub const two_people = """
   block Mon 2-day
   block Mon 3-day
   trips Mon 2-day 50% 50%
@@ -18,10 +13,10 @@ const two_people = """
 const small_base: [u8] = embed "../examples/small-base.txt"
 const stormy_base: [u8] = embed "../examples/storm.txt"
 
-fn with_tool(scene: fn()) { scenarios.run(main, autostart: false, scene) }
+pub fn with_tool(scene: fn()) { scenarios.run(main, autostart: false, scene) }
 
 // Returns the lines of the report's section that has this title, with single spaces in them.
-fn section_of(arguments: Str, plan: Str, title: Str) -> List<Text> {
+pub fn section_of(arguments: Str, plan: Str, title: Str) -> List<Text> {
   outcome = run_command("- {arguments}", input: plan)
   expect outcome.exit_code == 0 and outcome.stderr == ""
   section = outcome.stdout.split_text("\n\n").first_where(each => each.starts_with(title))
@@ -31,169 +26,6 @@ fn section_of(arguments: Str, plan: Str, title: Str) -> List<Text> {
 
 pub fn squeezed(section: Str) -> List<Text> {
   section.lines().map(line => line.words().list().join(" "))
-}
-
-fn ten_thousandths(top: Int, bottom: Int) -> Int { (top * 20_000 + bottom) / (2 * bottom) }
-
-fn four_places(top: Int, bottom: Int) -> Text {
-  units = ten_thousandths(top, bottom)
-  "{units / 10_000}.{(units % 10_000).zero_pad(4)}"
-}
-
-fn expect_as_in_model(
-  blocks: [Block],
-  draws: [Draw],
-  rule: Rule?,
-  extra: BlockLength?,
-  declared: List<Scenario> = [],
-  only: Scenario? = none,
-) {
-  var arguments = "- --exact"
-  if rule is some(named) { arguments.add(" --rule {named.name}") }
-  if extra is some(days) { arguments.add(" --extra {days}") }
-  if only is some(scenario) { arguments.add(" --scenario {scenario.name}") }
-  outcome = run_command(arguments, input: plan_text(blocks, draws, declared))
-  has_no_trips = draws.is_empty() and declared.all(scenario => scenario.draws.is_empty())
-  expect outcome.exit_code == if has_no_trips { 2 } else { 0 }
-  if has_no_trips { return }
-
-  var printed = outcome.stdout.split_text("\n\n").map(section => squeezed(section))
-  printed[0].truncate(6)  // The rules' summaries come after their table.
-  expect printed == tables(blocks, draws, rule?.name, extra, declared, only)
-}
-
-test "every table is the one that the model gives" (
-  blocks: Blocks,
-  draws: Draws,
-  rule: Rule?,
-  extra: BlockLength?,
-) with scenarios {
-  with_tool(() => expect_as_in_model(bookable(blocks), usable(draws), rule, extra))
-}
-
-test "so it is at a busy base" (week: BusyWeek, rule: Rule?, extra: BlockLength?) with scenarios {
-  (blocks, draws) = busy_base(week)
-  with_tool(() => expect_as_in_model(blocks, draws, rule, extra))
-}
-
-test "so it is at a busy base with booked trips" (
-  week: BusyWeek,
-  flying: [Flights; 14],
-  rule: Rule?,
-) with scenarios {
-  var (blocks, draws) = busy_base(week)
-  for at, trips in flying { blocks[at].flying = trips }
-  with_tool(() => expect_as_in_model(bookable(blocks), draws, rule, none))
-}
-
-test "the first line whose booked trips can't be flown is refused" (blocks: Blocks) with scenarios {
-  with_tool(() => {
-    outcome = run_command("-", input: plan_text(blocks, []) + "trips Mon 1-day 1 0")
-    if blocks.find_where(block => block.person() is none) is some(at) {
-      expect outcome.exit_code == 2 and outcome.stdout == ""
-      expect outcome.stderr.starts_with("standby: line {at + 1}: the ")
-    } else {
-      expect outcome.exit_code == 0
-    }
-  })
-}
-
-type UpToThree = Int where 1 <= it <= 3
-
-// Each line says which of three scenarios it's in. One that's in none of the plan's has no `in`.
-type Lines = List<(SmallDraw, [Bool; 3])> where it.size <= 6
-
-test "so it is with scenarios, together and one at a time" (
-  blocks: Blocks,
-  lines: Lines,
-  shares: [UpToThree; 3],
-  count: UpToThree,
-  rule: Rule?,
-  extra: BlockLength?,
-) with scenarios {
-  usual = usable(lines.filter(line => not line.1[..count].has(true)).map(line => line.0))
-  declared = List.filled_by(count, at => {
-    draws = usable(lines.filter(line => line.1[at]).map(line => line.0))
-    Scenario { name: ["storm", "calm", "flu"][at], share: shares[at], draws }
-  })
-
-  with_tool(() => {
-    expect_as_in_model(bookable(blocks), usual, rule, extra, declared)
-    for only in declared {
-      expect_as_in_model(bookable(blocks), usual, rule, extra, declared, only)
-    }
-  })
-}
-
-test "so it is at a busy base, where a storm replaces the odds of some days" (
-  week: BusyWeek,
-  storm: BusyWeek,
-  is_stormy: [Bool; 7],
-  share: UpToThree,
-) with scenarios {
-  (blocks, usual) = busy_base(week)
-  declared: List<Scenario> = [
-    Scenario { name: "calm", share: 2, draws: [] },
-    Scenario {
-      name: "storm",
-      share,
-      draws: busy_base(storm).1.filter(draw => is_stormy[draw.day]),
-    },
-  ]
-
-  with_tool(() => expect_as_in_model(blocks, usual, none, none, declared))
-}
-
-// Reads a cell of the exact report, such as "3/8" or "2".
-fn fraction_in(cell: Str) -> (Int, Int)? {
-  (top, bottom) = cell.cut('/')
-  (try top.to_int(), try (bottom else "1").to_int())
-}
-
-fn percentage(top: Int, bottom: Int) -> Text {
-  units = ten_thousandths(top, bottom)
-  if units == 0 and top > 0 { return "<0.01%" }
-  if units == 10_000 and top < bottom { return ">99.99%" }
-  "{units / 100}.{(units % 100).zero_pad(2)}%"
-}
-
-// Rounds a row of the exact report. Its cells are counts up to `first_chance`, and then chances.
-fn rounded_row(row: Str, first_chance: Int) -> List<Text> {
-  var cells = List<Text>()
-  for at, cell in row.words().list() {
-    cells.push(match fraction_in(cell) {
-      some((top, bottom)) if at < first_chance => four_places(top, bottom)
-      some((top, bottom)) => percentage(top, bottom)
-      none => cell
-    })
-  }
-
-  cells
-}
-
-fn units_in(cell: Str) -> Int { cell.replace(".", "").to_int() else panic("it's a decimal") }
-
-test "the usual report is the exact one, rounded" (week: BusyWeek) with scenarios {
-  (blocks, draws) = busy_base(week)
-  with_tool(() => {
-    exact = run_command("- --exact", input: plan_text(blocks, draws)).stdout.split_text("\n\n")
-    usual = run_command("-", input: plan_text(blocks, draws)).stdout.split_text("\n\n")
-
-    // Each table's number of rows, and the first of its columns that has chances.
-    tables = [(4, 3), (8, 4), (8, 1), (7, Int.max_value()), (7, 1), (8, 3)]
-    for at, (rows, first_chance) in tables {
-      for row in 2..2 + rows {
-        var cells = rounded_row(exact[at].lines()[row], first_chance)
-
-        // In the trips by day, those that are covered make the row add up.
-        if at == 1 {
-          cells[2] = four_places(units_in(cells[1]) - units_in(cells[3]), 10_000)
-        }
-
-        expect squeezed(usual[at])[row] == cells.join(" ")
-      }
-    }
-  })
 }
 
 test "the rules are compared, and the first of the best is the one that's reported" with scenarios {
@@ -646,41 +478,6 @@ test "no start is recommended if none helps" with scenarios {
     expect lines[0] == "One extra 3-day block (rule: tightest)"
     expect lines.last() == "No start leaves fewer trips uncovered."
     expect not lines.any(line => line.ends_with("best"))
-  })
-}
-
-test "a gain that rounding hides is still put as a gain" with scenarios {
-  plan = "block Mon 7-day x5\ntrips Mon-Fri 2-day 90% 9% 0.9% 0.1%"
-  with_tool(() => {
-    expect section_of("", plan, "One extra").last()
-      == "Start it on Mon: expected uncovered trips fall by less than 0.0001."
-  })
-}
-
-type Gain = Int where 1 <= it <= 200
-type Loss = Int where 0 <= it <= 1_000_000
-
-// The extra block saves Monday's trip, and is too short for Tuesday's. Both are in millionths.
-test "the advice always shows a fall, and a true one" (gain: Gain, loss: Loss) with scenarios {
-  plan = "trips Mon 1-day {1_000_000 - gain}/1000000 {gain}/1000000\n"
-    + "trips Tue 2-day {1_000_000 - loss}/1000000 {loss}/1000000"
-  with_tool(() => {
-    advice = section_of("--extra 1", plan, "One extra").last() else panic("a section has lines")
-    match advice.trim_suffix(".").words().list()[8..] {
-      ["from", before, "to", after] => {
-        expect before != after
-        expect before == four_places(loss + gain, 1_000_000)
-        expect after == four_places(loss, 1_000_000)
-      }
-      rest => expect rest.join(" ") == "by less than 0.0001" and gain < 100
-    }
-  })
-}
-
-test "a rounded row still adds up" with scenarios {
-  with_tool(() => {
-    expect section_of("--rule roomiest", two_people, "Expected trips")[3]
-      == "Tue 0.3333 0.1666 0.1667 83.33%"
   })
 }
 

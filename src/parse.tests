@@ -254,7 +254,11 @@ test "a wrong total is exact, and a plan could have it" (a: u8, b: Bottom, c: u8
   expect (reported_total("{a}/{b}", "{c}/{d}").map(total => chance(total)) else "1") == sum
 }
 
-test "it's a percentage if decimals can hold it" (a: Thousandths, b: u16, notation: Notation) {
+test "a wrong total is a percentage if decimals can hold it" (
+  a: Thousandths,
+  b: u16,
+  notation: Notation,
+) {
   sum = a + Int(b)
   tenths = if sum % 10 == 0 { "" } else { ".{sum % 10}" }
   expect (reported_total(notation.write(a), notation.write(b)) else "100%") == "{sum / 10}{tenths}%"
