@@ -1,14 +1,7 @@
 // These tests run the real main on a simulated machine.
 import server/scenarios { CommandResult, run_command, write_file }
-
-// This is small enough to work out by hand. Giving Monday's trip to the person with three days
-// leaves nobody for Tuesday's, so a rule that does that loses a trip one week in six.
-pub const two_people = """
-  block Mon 2-day
-  block Mon 3-day
-  trips Mon 2-day 50% 50%
-  trips Tue 2-day 2/3 1/3
-  """
+import ./command/plans { calm_or_charter, calm_or_storm, two_people, usual_two_day_trips }
+import ./command/whole_reports { expect_report }
 
 const small_base: [u8] = embed "../examples/small-base.txt"
 const stormy_base: [u8] = embed "../examples/storm.txt"
@@ -121,161 +114,6 @@ test "blocks count at their written lengths, and booked trips' lengths don't cou
   })
 }
 
-fn expect_report(arguments: Str, plan: Str, expected: [u8]) {
-  with_tool(() => {
-    expect run_command("- {arguments}", input: plan)
-      == CommandResult { exit_code: 0, stdout: expected.utf8_lossy() }
-  })
-}
-
-const eight_days_report: [u8] = embed "../test/reports/eight-days.txt"
-
-test "a whole report for a block of 8 days" with scenarios {
-  plan = """
-    block Mon 8-day
-    block Mon 3-day
-    trips Mon-Sun 2-day 50% 50%
-    """
-  expect_report("", plan, eight_days_report)
-}
-
-const seven_days_report: [u8] = embed "../test/reports/seven-days.txt"
-
-test "a whole report for a block of 7 days and a longer extra one" with scenarios {
-  plan = """
-    block Mon 7-day
-    block Mon 3-day
-    trips Mon-Sun 2-day 50% 50%
-    """
-  expect_report("--extra 12", plan, seven_days_report)
-}
-
-const ends_in_reach_report: [u8] = embed "../test/reports/ends-in-reach.txt"
-
-test "a whole report in which a long block comes within reach of a trip on Sunday" with scenarios {
-  plan = """
-    block Mon 9-day
-    block Mon 10-day
-    block Wed 17-day
-    trips Fri-Sun 3-day 1/2 1/2
-    trips Sat,Sun 1-day 1/3 1/3 1/3
-    """
-  expect_report("--rule matching --exact", plan, ends_in_reach_report)
-}
-
-const long_trip_report: [u8] = embed "../test/reports/long-trip.txt"
-
-test "a whole report in which no block outlasts the longest trip" with scenarios {
-  plan = """
-    block Mon 9-day
-    block Tue 4-day
-    trips Mon,Tue 9-day 75% 25%
-    trips Wed-Sun 1-day 50% 50%
-    """
-  expect_report("", plan, long_trip_report)
-}
-
-const late_start_report: [u8] = embed "../test/reports/late-start.txt"
-
-test "a whole report for long blocks that start late in the week" with scenarios {
-  plan = """
-    block Thu 21-day x2
-    block Mon 5-day
-    block Sat 4-day
-    trips Mon 3-day 60% 40%
-    trips Tue-Sun 1-day 20% 50% 30%
-    """
-  expect_report("--rule roomiest --extra 3", plan, late_start_report)
-}
-
-const twenty_people_report: [u8] = embed "../test/reports/twenty-people.txt"
-
-test "a whole report for twenty people with blocks of 10 to 29 days" with scenarios {
-  var plan = """
-    trips Mon-Sun 1-day 55% 33% 10% 2%
-    trips Mon-Sun 2-day 55% 33% 10% 2%
-    trips Mon-Sun 3-day 55% 33% 10% 2%
-    trips Mon-Sun 4-day 61% 30% 8% 1%
-    """
-  for days in 10..=29 { plan.add("\nblock Mon {days}-day") }
-  expect_report("", plan, twenty_people_report)
-}
-
-const empty_calm_report: [u8] = embed "../test/reports/empty-calm.txt"
-
-test "a whole report in which one scenario has no trips" with scenarios {
-  plan = """
-    block Mon 2-day
-    scenario calm 50%
-    scenario storm 50%
-    trips Mon 2-day 0% 100% in storm
-    trips Tue 1-day 0% 100% in storm
-    """
-  expect_report("", plan, empty_calm_report)
-}
-
-const three_scenarios_report: [u8] = embed "../test/reports/three-scenarios.txt"
-
-test "a whole report for three scenarios, in which no start helps" with scenarios {
-  plan = """
-    trips Tue-Wed 2-day 1/4 1/4 1/2 in storm,flu-2  # Replaces the usual odds.
-    scenario storm 1/6
-    block Mon 4-day x2
-    trips Mon-Wed 2-day 50% 50%
-    scenario calm 0.5
-    trips Mon 3-day 0 1 in flu-2
-    scenario flu-2 1/3
-    """
-  expect_report("--rule roomiest --extra 1 --exact", plan, three_scenarios_report)
-}
-
-const calm_or_storm = """
-  block Mon 4-day
-  block Mon 3-day
-  block Fri 3-day
-  block Sat 5-day
-  scenario calm 75%
-  scenario storm 25%
-  trips Mon-Sun 1-day 70% 30%
-  trips Mon-Fri 3-day 60% 40%
-  trips Thu-Fri 1-day 10% 40% 50% in storm
-  trips Thu 2-day 25% 75% in storm
-  """
-
-const calm_or_storm_report: [u8] = embed "../test/reports/calm-or-storm.txt"
-
-test "a whole report whose rule and start aren't the best for the storm" with scenarios {
-  expect_report("--extra 3", calm_or_storm, calm_or_storm_report)
-}
-
-const calm_or_charter = """
-  block Mon 9-day
-  block Tue 3-day
-  scenario calm 90%
-  scenario charter 10%
-  trips Mon-Sun 2-day 50% 50%
-  trips Wed 4-day 20% 80% in charter
-  trips Sat,Sun 2-day 100% 0% in charter
-  """
-
-const calm_or_charter_report: [u8] = embed "../test/reports/calm-or-charter.txt"
-
-test "a whole report in which only one scenario has the longest trip" with scenarios {
-  expect_report("", calm_or_charter, calm_or_charter_report)
-}
-
-const only_storm_report: [u8] = embed "../test/reports/only-storm.txt"
-
-test "--scenario reports one scenario, with its own best rule and start" with scenarios {
-  expect_report("--extra 3 --scenario storm", calm_or_storm, only_storm_report)
-}
-
-const only_calm_report: [u8] = embed "../test/reports/only-calm.txt"
-
-test "--scenario keeps the whole plan's lengths and longest trip" with scenarios {
-  expect_report("--scenario calm", calm_or_charter, only_calm_report)
-}
-
 test "--scenario needs a declared name, and no mistake in any scenario" with scenarios {
   with_tool(() => {
     expect run_command("- --scenario flu", input: each(calm_or_storm, two_people))
@@ -292,74 +130,11 @@ test "--scenario needs a declared name, and no mistake in any scenario" with sce
   })
 }
 
-const booked_midweek_report: [u8] = embed "../test/reports/booked-midweek.txt"
-
-test "a whole report for a trip that's booked in the middle of a block" with scenarios {
-  plan = """
-    block Mon 5-day flying Wed 2-day
-    trips Mon-Fri 1-day 50% 50%
-    """
-  expect_report("", plan, booked_midweek_report)
-}
-
-const booked_twice_report: [u8] = embed "../test/reports/booked-twice.txt"
-
-test "a whole report for two people who each have two booked trips" with scenarios {
-  plan = """
-    block Mon 7-day x2 flying Sat 1-day flying Mon 2-day
-    block Tue 4-day
-    trips Mon-Sun 1-day 1/2 1/4 1/4
-    trips Wed 2-day 1/2 1/2
-    """
-  expect_report("--rule roomiest --exact", plan, booked_twice_report)
-}
-
-const booked_next_week_report: [u8] = embed "../test/reports/booked-next-week.txt"
-
-test "a whole report for a booked trip that leaves next week" with scenarios {
-  plan = """
-    block Sat 5-day flying Mon 1-day
-    block Fri 4-day
-    trips Sat 2-day 25% 50% 25%
-    trips Sun 1-day 50% 50%
-    """
-  expect_report("", plan, booked_next_week_report)
-}
-
-const booked_long_block_report: [u8] = embed "../test/reports/booked-long-block.txt"
-
-test "a whole report for a long block with a long booked trip" with scenarios {
-  plan = """
-    block Mon 10-day flying tuesday 4-day  # Back on Saturday.
-    block Mon 3-day
-    trips Mon-Sun 1-day 60% 40%
-    trips Sat,Sun 2-day 50% 50%
-    """
-  expect_report("--rule matching", plan, booked_long_block_report)
-}
-
-const booked_in_storm_report: [u8] = embed "../test/reports/booked-in-storm.txt"
-
-test "a whole report for booked trips in every scenario" with scenarios {
-  plan = """
-    block Mon 6-day flying Mon 2-day
-    block Thu 4-day x2 flying Thu 1-day
-    block Mon 3-day
-    scenario calm 75%
-    scenario storm 25%
-    trips Mon-Sun 1-day 70% 30%
-    trips Thu-Fri 2-day 10% 40% 50% in storm
-    """
-  expect_report("--extra 3", plan, booked_in_storm_report)
-}
-
-const shortened_trip_report: [u8] = embed "../test/reports/shortened-trip.txt"
-
 test "a booked trip that outlasts its block is refused until it's shortened" with scenarios {
   plan = "\u{feff}block Mon 5-day\nblock Wed 5-day\n"
     + "block Mon 5-day flying Fri 1-day  # Zoë’s trip really lasts 4\u{a0}days.\n"
     + "trips Mon-Sun 1-day 50% 50%\ntrips Mon-Sun 2-day 50% 50%\n"
-  expect_report("", plan, shortened_trip_report)
+  expect_report("", plan, "shortened-trip.txt")
 
   with_tool(() => {
     expect run_command("-", input: plan.replace("Fri 1-day", "Fri 4-day")) == CommandResult {
@@ -409,13 +184,6 @@ test "a pasted line is refused with the code of the character that can't be seen
   })
 }
 
-const usual_two_day_trips = """
-  block Mon 5-day
-  scenario calm 80%
-  scenario storm 20%
-  trips Mon-Sun 2-day 70% 30%
-  """
-
 fn lone_chance_refusal(line: Int) -> CommandResult {
   CommandResult {
     exit_code: 2,
@@ -440,13 +208,6 @@ test "a lone 100% is refused, and the message says what to write" with scenarios
 
 test "--help shows how to write no trip, and a certain one" with scenarios {
   with_tool(() => expect run_command("--help").stdout.contains(each("100% 0%", "0% 100%")))
-}
-
-const certain_in_storm_report: [u8] = embed "../test/reports/certain-in-storm.txt"
-
-test "a whole report for a trip that's certain in a storm" with scenarios {
-  plan = "{usual_two_day_trips}\ntrips Thu 2-day 0% 100% in storm\n"
-  expect_report("", plan, certain_in_storm_report)
 }
 
 test "each start is tried for the extra block" with scenarios {

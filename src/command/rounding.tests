@@ -1,8 +1,9 @@
 // How the usual report rounds the exact numbers.
 import server/scenarios { run_command }
-import /src/main { section_of, squeezed, two_people, with_tool }
+import /src/main { section_of, squeezed, with_tool }
 import /src/model { BusyWeek, busy_base }
 import /src/model_report { plan_text }
+import ./plans { two_people }
 
 fn ten_thousandths(top: Int, bottom: Int) -> Int { (top * 20_000 + bottom) / (2 * bottom) }
 
