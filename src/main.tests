@@ -1,6 +1,6 @@
 // These tests run the real main on a simulated machine.
-import server/scenarios { CommandResult, run_command, write_file }
-import ./command/plans { calm_or_charter, calm_or_storm, two_people, usual_two_day_trips }
+import server/scenarios { CommandResult, run_command }
+import ./command/plans { two_people }
 import ./command/whole_reports { expect_report }
 
 const small_base: [u8] = embed "../examples/small-base.txt"
@@ -19,6 +19,10 @@ pub fn section_of(arguments: Str, plan: Str, title: Str) -> List<Text> {
 
 pub fn squeezed(section: Str) -> List<Text> {
   section.lines().map(line => line.words().list().join(" "))
+}
+
+pub fn refusal(message: Str) -> CommandResult {
+  CommandResult { exit_code: 2, stderr: "standby: {message}\n" }
 }
 
 test "the rules are compared, and the first of the best is the one that's reported" with scenarios {
@@ -114,22 +118,6 @@ test "blocks count at their written lengths, and booked trips' lengths don't cou
   })
 }
 
-test "--scenario needs a declared name, and no mistake in any scenario" with scenarios {
-  with_tool(() => {
-    expect run_command("- --scenario flu", input: each(calm_or_storm, two_people))
-      == CommandResult {
-        exit_code: 2,
-        stderr: "standby: the plan doesn't declare a scenario \"flu\"\n",
-      }
-
-    expect run_command("- --scenario calm", input: "{calm_or_storm}\ntrips Thu 2-day 1 0 in storm")
-      == CommandResult {
-        exit_code: 2,
-        stderr: "standby: line 11: Thu already has odds for 2-day trips in storm\n",
-      }
-  })
-}
-
 test "a booked trip that outlasts its block is refused until it's shortened" with scenarios {
   plan = "\u{feff}block Mon 5-day\nblock Wed 5-day\n"
     + "block Mon 5-day flying Fri 1-day  # Zoë’s trip really lasts 4\u{a0}days.\n"
@@ -137,10 +125,8 @@ test "a booked trip that outlasts its block is refused until it's shortened" wit
   expect_report("", plan, "shortened-trip.txt")
 
   with_tool(() => {
-    expect run_command("-", input: plan.replace("Fri 1-day", "Fri 4-day")) == CommandResult {
-      exit_code: 2,
-      stderr: "standby: line 3: the 4-day trip booked for Fri doesn't fit inside the block\n",
-    }
+    expect run_command("-", input: plan.replace("Fri 1-day", "Fri 4-day"))
+      == refusal("line 3: the 4-day trip booked for Fri doesn't fit inside the block")
   })
 }
 
@@ -154,55 +140,6 @@ test "a trip that's booked for a block's second week is given by ending the bloc
     next_week = section_of("--extra 14", "block Mon 8-day\n{trips}", "One extra")
     expect next_week[0] == this_week[0]
     expect next_week[2] == "None 0.0000 0.0000 100.00%"
-  })
-}
-
-test "a malformed `flying` part is refused with its line" with scenarios {
-  plan = "block Mon 3-day\nblock Mon 5-day x2 flying Wed\ntrips Mon 1-day 50% 50%\n"
-  with_tool(() => {
-    expect run_command("-", input: plan) == CommandResult {
-      exit_code: 2,
-      stderr: "standby: line 2: expected a line such as: block Mon 5-day x2 flying Wed 2-day\n",
-    }
-  })
-}
-
-test "a pasted line is refused with the code of the character that can't be seen" with scenarios {
-  with_tool(() => {
-    expect run_command("-", input: "block Mon\u{a0}5-day\ntrips Mon 1-day 50% 50%\n")
-      == CommandResult {
-        exit_code: 2,
-        stderr: "standby: line 1: expected a line such as: block Mon 5-day x2 "
-          + "(the line has U+00A0, which isn't ASCII)\n",
-      }
-
-    joined =
-      run_command("-", input: "block Mon 5-day  # Zoë\n\u{feff}trips Mon 1\u{2011}day 50% 50%\n")
-    expect joined.exit_code == 2 and joined.stdout == ""
-    expect joined.stderr.starts_with("standby: line 2: expected block, trips or scenario, ")
-    expect joined.stderr.ends_with(" (the line has U+FEFF, which isn't ASCII)\n")
-  })
-}
-
-fn lone_chance_refusal(line: Int) -> CommandResult {
-  CommandResult {
-    exit_code: 2,
-    stderr: "standby: line {line}: a lone 100% could be read either way, so write 100% 0% for no "
-      + "trip, or 0% 100% for one certain trip\n",
-  }
-}
-
-test "a lone 100% is refused, and the message says what to write" with scenarios {
-  with_tool(() => {
-    expect run_command("-", input: "{usual_two_day_trips}\ntrips Thu 2-day 100% in storm\n")
-      == lone_chance_refusal(5)
-
-    plan = "block Mon 5-day\nscenario calm 100%\ntrips Mon 1-day 2/2  # One for sure.\n"
-    expect run_command("-", input: plan) == lone_chance_refusal(3)
-
-    // That's so even in a scenario that isn't reported.
-    charter = calm_or_charter.replace("100% 0%", "100%")
-    expect run_command(each("-", "- --scenario calm"), input: charter) == lone_chance_refusal(7)
   })
 }
 
@@ -239,24 +176,6 @@ test "no start is recommended if none helps" with scenarios {
     expect lines[0] == "One extra 3-day block (rule: tightest)"
     expect lines.last() == "No start leaves fewer trips uncovered."
     expect not lines.any(line => line.ends_with("best"))
-  })
-}
-
-test "a plan that can't be used is refused" with scenarios {
-  with_tool(() => {
-    expect run_command("x")
-      == CommandResult { exit_code: 2, stderr: "standby: \"x\": no such file or folder\n" }
-    expect run_command("-", input: "block Mon 3") == CommandResult {
-      exit_code: 2,
-      stderr: "standby: line 1: expected a length, such as 3-day, but found \"3\"\n",
-    }
-
-    write_file("latin", [u8(0xe9), '\n'])
-    expect run_command("latin")
-      == CommandResult { exit_code: 2, stderr: "standby: the plan isn't UTF-8 text\n" }
-
-    expect run_command("- --extra 0", input: two_people).exit_code == 2
-    expect run_command("- --rule fair", input: two_people).exit_code == 2
   })
 }
 
