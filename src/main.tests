@@ -1,10 +1,5 @@
-// These tests run the real main on a simulated machine.
+// Helpers for the tests in command/, which run the real main on a simulated machine.
 import server/scenarios { CommandResult, run_command }
-import ./command/plans { two_people }
-import ./command/whole_reports { expect_report }
-
-const small_base: [u8] = embed "../examples/small-base.txt"
-const stormy_base: [u8] = embed "../examples/storm.txt"
 
 pub fn with_tool(scene: fn()) { scenarios.run(main, autostart: false, scene) }
 
@@ -23,178 +18,4 @@ pub fn squeezed(section: Str) -> List<Text> {
 
 pub fn refusal(message: Str) -> CommandResult {
   CommandResult { exit_code: 2, stderr: "standby: {message}\n" }
-}
-
-test "the rules are compared, and the first of the best is the one that's reported" with scenarios {
-  with_tool(() => {
-    expect section_of("", two_people, "Assignment rules")[1..] == [
-      "Rule Uncovered trips Uncovered trip days Chance all covered",
-      "tightest 0.0000 0.0000 100.00% best",
-      "roomiest 0.1667 0.3333 83.33%",
-      "matching 0.0000 0.0000 100.00% best",
-      "shortest 0.0000 0.0000 100.00% best",
-      "tightest: longest trip first, to the person with the fewest days left",
-      "roomiest: longest trip first, to the person with the most days left",
-      "matching: longest trip first, to an exact fit, or else the most days left",
-      "shortest: shortest trip first, to the person with the fewest days left",
-    ]
-
-    expect section_of("", two_people, "Expected trips")[0].ends_with("(rule: tightest)")
-  })
-}
-
-test "the best rule needn't be the first" with scenarios {
-  // One person can fly either the long trip or all three short ones.
-  plan = "block Mon 3-day\ntrips Mon 3-day 0 1\ntrips Mon-Wed 1-day 0 1"
-  with_tool(() => expect section_of("", plan, "Expected trips")[0].ends_with("(rule: shortest)"))
-}
-
-test "trips are reported by day and by length" with scenarios {
-  with_tool(() => {
-    expect section_of("--rule roomiest --exact", two_people, "Expected trips") == [
-      "Expected trips by day (rule: roomiest)",
-      "Day Openings Covered Uncovered Chance all covered",
-      "Mon 1/2 1/2 0 1",
-      "Tue 1/3 1/6 1/6 5/6",
-      "Wed 0 0 0 1",
-      "Thu 0 0 0 1",
-      "Fri 0 0 0 1",
-      "Sat 0 0 0 1",
-      "Sun 0 0 0 1",
-      "Week 5/6 2/3 1/6 5/6",
-    ]
-
-    expect section_of("--rule roomiest", two_people, "Share")[1..].join(", ")
-      == "Day 2-day, Mon 100.00%, Tue 50.00%, Wed -, Thu -, Fri -, Sat -, Sun -, Week 80.00%"
-  })
-}
-
-test "each morning's people are counted by the days that they have left" with scenarios {
-  with_tool(() => {
-    expect section_of("--rule roomiest --exact", two_people, "Expected people")[1..6] == [
-      "Day 1 left 2 left 3 left Total",
-      "Mon 0 1 1 2",
-      "Tue 1 1/2 0 3/2",
-      "Wed 5/6 0 0 5/6",
-      "Thu 0 0 0 0",
-    ]
-
-    expect section_of("--rule roomiest", two_people, "Chance each morning")[1..5]
-      == ["Day 2-day", "Mon 100.00%", "Tue 50.00%", "Wed 0.00%"]
-  })
-}
-
-fn days_left_header(arguments: Str, plan: Str) -> Text {
-  section_of(arguments, plan, "Expected people")[1]
-}
-
-test "a block of over 7 days puts everybody who outlasts any trip in one column" with scenarios {
-  with_tool(() => {
-    trips = "trips Mon 2-day 0 1\n"
-    expect days_left_header("", trips + "block Sun 8-day") == "Day 3+ left Total"
-    expect days_left_header("--extra 12", trips + "block Sun 7-day") == "Day 7 left Total"
-
-    // A line names its length even if no such trip can open.
-    never_opens = "trips Tue 7-day 1 0\nblock Sat 8-day"
-    expect days_left_header("", trips + never_opens) == "Day 7 left 8+ left Total"
-
-    // Nobody has more days than the longest trip, so there's no such column.
-    expect days_left_header("", "trips Mon 8-day 0 1\nblock Sun 8-day") == "Day 8 left Total"
-  })
-}
-
-test "blocks count at their written lengths, and booked trips' lengths don't count" with scenarios {
-  with_tool(() => {
-    // No stretch of standby here has more than 3 days.
-    plan = "trips Mon 1-day 0 1\nblock Mon 8-day flying Thu 5-day"
-    expect days_left_header("", plan) == "Day 1 left 2+ left Total"
-    expect section_of("", plan, "Share")[1] == "Day 1-day"
-    expect section_of("", plan, "One extra")[0] == "One extra 8-day block (rule: tightest)"
-
-    // A block counts even if its people are never free.
-    never_free = "trips Mon 1-day 0 1\nblock Sun 3-day\nblock Mon 9-day flying Mon 9-day"
-    expect days_left_header("", never_free) == "Day 2+ left Total"
-    expect section_of("", never_free, "One extra")[0] == "One extra 9-day block (rule: tightest)"
-  })
-}
-
-test "a booked trip that outlasts its block is refused until it's shortened" with scenarios {
-  plan = "\u{feff}block Mon 5-day\nblock Wed 5-day\n"
-    + "block Mon 5-day flying Fri 1-day  # Zoë’s trip really lasts 4\u{a0}days.\n"
-    + "trips Mon-Sun 1-day 50% 50%\ntrips Mon-Sun 2-day 50% 50%\n"
-  expect_report("", plan, "shortened-trip.txt")
-
-  with_tool(() => {
-    expect run_command("-", input: plan.replace("Fri 1-day", "Fri 4-day"))
-      == refusal("line 3: the 4-day trip booked for Fri doesn't fit inside the block")
-  })
-}
-
-test "a trip that's booked for a block's second week is given by ending the block" with scenarios {
-  trips = "trips Tue 1-day 0 1"
-  with_tool(() => {
-    this_week = section_of("", "block Mon 14-day flying Tue 2-day\n{trips}", "One extra")
-    expect this_week[0] == "One extra 14-day block (rule: tightest)"
-    expect this_week[2] == "None 1.0000 1.0000 0.00%"
-
-    next_week = section_of("--extra 14", "block Mon 8-day\n{trips}", "One extra")
-    expect next_week[0] == this_week[0]
-    expect next_week[2] == "None 0.0000 0.0000 100.00%"
-  })
-}
-
-test "--help shows how to write no trip, and a certain one" with scenarios {
-  with_tool(() => expect run_command("--help").stdout.contains(each("100% 0%", "0% 100%")))
-}
-
-test "each start is tried for the extra block" with scenarios {
-  // A block from Tuesday ends too soon for Wednesday's trip, and one from Thursday starts too late.
-  plan = "trips Mon 1-day 3/4 1/4\ntrips Wed 2-day 1/2 1/2\ntrips Thu 1-day 4/5 1/5"
-  with_tool(() => {
-    expect section_of("--exact", plan, "One extra") == [
-      "One extra 2-day block (rule: tightest)",
-      "Start Uncovered trips Uncovered trip days Chance all covered",
-      "None 19/20 29/20 3/10",
-      "Mon 7/10 6/5 2/5",
-      "Tue 19/20 29/20 3/10",
-      "Wed 7/20 7/20 27/40 best",
-      "Thu 3/4 5/4 3/8",
-      "Fri 19/20 29/20 3/10",
-      "Sat 19/20 29/20 3/10",
-      "Sun 19/20 29/20 3/10",
-      "Start it on Wed: expected uncovered trips fall from 19/20 to 7/20.",
-    ]
-
-    expect section_of("--extra 4", plan, "One extra").last()
-      == "Start it on Mon: expected uncovered trips fall from 0.9500 to 0.1000."
-  })
-}
-
-test "no start is recommended if none helps" with scenarios {
-  with_tool(() => {
-    lines = section_of("", two_people, "One extra")
-    expect lines[0] == "One extra 3-day block (rule: tightest)"
-    expect lines.last() == "No start leaves fewer trips uncovered."
-    expect not lines.any(line => line.ends_with("best"))
-  })
-}
-
-test "the README's example" with scenarios {
-  scenarios.run(main, autostart: false, files: [("base", small_base.utf8_lossy())], () => {
-    report = run_command("base").stdout
-    expect report.contains("\nWeek    8.7500   8.4552     0.2948              79.99%\n")
-    expect report.ends_with(
-      "Start it on Thu: expected uncovered trips fall from 0.2948 to 0.0814.\n"
-    )
-  })
-}
-
-test "the README's example of scenarios" with scenarios {
-  with_tool(() => {
-    expect section_of("", stormy_base.utf8_lossy(), "By scenario")[2..] == [
-      "calm 80.00% 5.6000 0.0180 0.0360 98.21% 0.0000",
-      "storm 20.00% 7.8000 0.1656 0.3313 85.22% 0.0150",
-      "All 100.00% 6.0400 0.0475 0.0951 95.61% 0.0030",
-    ]
-  })
 }
