@@ -39,6 +39,25 @@ test "a malformed `flying` part is refused with its line" with scenarios {
   })
 }
 
+test "booked trips that overlap are refused with their line" with scenarios {
+  plan = """
+    block Mon 5-day
+    block Mon 9-day flying Thu 1-day flying Wed 2-day
+    trips Mon 1-day 50% 50%
+    """
+  with_tool(() => {
+    expect run_command("-", input: plan)
+      == refusal("line 2: the 2-day trip booked for Wed overlaps another booked trip")
+  })
+}
+
+test "chances that nearly add up to 100% are refused with their total" with scenarios {
+  with_tool(() => {
+    expect run_command("-", input: "block Mon 5-day\ntrips Mon-Fri 1-day 33.3% 33.3% 33.3%\n")
+      == refusal("line 2: the chances of 0, 1, 2... trips add up to 99.9%, and not to 100%")
+  })
+}
+
 const lone_chance = "a lone 100% could be read either way, so write 100% 0% for no trip, "
   + "or 0% 100% for one certain trip"
 
@@ -58,11 +77,27 @@ test "a lone 100% is refused, and the message says what to write" with scenarios
 }
 
 test "--scenario needs a declared name, and no mistake in any scenario" with scenarios {
+  unused = "block Mon 5-day\nscenario calm 80%\nscenario storm 20%\ntrips Mon 1-day 50% 50%\n"
   with_tool(() => {
-    expect run_command("- --scenario flu", input: each(calm_or_storm, two_people))
+    expect run_command("- --scenario flu", input: each(calm_or_storm, two_people, unused))
       == refusal(`the plan doesn't declare a scenario "flu"`)
 
     expect run_command("- --scenario calm", input: "{calm_or_storm}\ntrips Thu 2-day 1 0 in storm")
       == refusal("line 11: Thu already has odds for 2-day trips in storm")
+  })
+}
+
+test "a malformed line is reported before an undeclared name or a wrong total" with scenarios {
+  plan = """
+    scenario calm 70%
+    trips Mon 1-day 50% 50% in fog
+    scenario storm 20%
+    block Mon 5-day
+    trips Sat-Mon 2-day 50% 50%
+    """
+  with_tool(() => {
+    expect run_command("-", input: plan) == refusal(
+      `line 5: expected a range that runs forward between Mon and Sun, but found "Sat-Mon"`
+    )
   })
 }

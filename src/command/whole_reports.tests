@@ -13,6 +13,33 @@ pub fn expect_report(arguments: Str, plan: Str, file: Str) {
   })
 }
 
+// Unusual plans
+
+test "a whole report for a plan that mixes line ends, spellings and notations" with scenarios {
+  plan = "# Pasted from a spreadsheet\r\nblock MONDAY 4-day x2\r\n\r\n"
+    + "block\tthursday\t4-day  # Cover for the weekend.\r"
+    + "trips mon-Wed,Saturday 2-day .5 1/4 25%\r\ntrips Thu-Sunday 1-day 0.6 40%"
+  expect_report("", plan, "pasted.txt")
+}
+
+test "a whole report for a plan with no blocks" with scenarios {
+  plan = """
+    trips Mon 1-day 3/4 1/4
+    trips Wed 2-day 1/2 1/2
+    trips Thu 1-day 4/5 1/5
+    """
+  expect_report("", plan, "no-blocks.txt")
+}
+
+test "a whole report with a chance below 0.01%, and a length that never opens" with scenarios {
+  plan = """
+    block Mon 2-day
+    trips Mon 1-day 1/100000 0 99999/100000
+    trips Tue 3-day 100% 0%
+    """
+  expect_report("--rule shortest", plan, "nearly-impossible.txt")
+}
+
 // Long blocks
 
 test "a whole report for a block of 8 days" with scenarios {
@@ -77,6 +104,17 @@ test "a whole report for twenty people with blocks of 10 to 29 days" with scenar
 }
 
 // Scenarios
+
+test "a whole report has the table of scenarios even if only one is declared" with scenarios {
+  plan = """
+    scenario usual 100%
+    block Sat 3-day
+    block Mon 9-day flying Mon 9-day
+    trips Mon,Sun 1-day 1/2 1/2
+    trips Sat 2-day 75% 25% in usual
+    """
+  expect_report("", plan, "one-scenario.txt")
+}
 
 test "a whole report in which one scenario has no trips" with scenarios {
   plan = """
