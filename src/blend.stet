@@ -6,48 +6,59 @@ import ./rules { Rule }
 import ./scenario { WholePlan }
 import ./spread { StateLimit, max_states }
 import ./tally { Tally }
+import ./week { Length }
 
 // One scenario's chance, and its week if it happens.
 pub data Part { chance: Fraction, forecast: Forecast }
 
-// The parts are in the order of the plan's scenarios.
-pub data Blend { rule: Rule, parts: List<Part> }
+// The parts are in the order of the plan's scenarios. Their mornings can be added up, since all
+// count together the same people, who are those with at least `merged_from` days left.
+pub data Blend { rule: Rule, merged_from: Length?, parts: List<Part> }
 
 // Only one scenario's states are in memory at a time, and each has the whole limit to itself.
 pub fn Blend.new(plan: WholePlan, rule: Rule, limit: StateLimit = max_states) -> Blend {
   claim if succeeds {
-    result.rule == rule and result.parts.size == plan.scenarios.size
+    result.rule == rule
+      and result.merged_from == plan.merged_from()
+      and result.parts.size == plan.scenarios.size
   }
 
   claim if succeeds {
     every at, scenario in plan.scenarios {
       result.parts[at].chance == scenario.chance
-        and identical(result.parts[at].forecast, Forecast(plan.plan_in(scenario), rule, limit))
+        and identical(
+          result.parts[at].forecast,
+          Forecast(plan.plan_in(scenario), rule, plan.merged_from(), limit),
+        )
     }
   }
 
   // It's refused only if some scenario would be on its own.
   claim if fails {
-    any scenario in plan.scenarios { Forecast(plan.plan_in(scenario), rule, limit) fails }
+    any scenario in plan.scenarios {
+      Forecast(plan.plan_in(scenario), rule, plan.merged_from(), limit) fails
+    }
   }
 
+  merged_from = plan.merged_from()
   var parts = List<Part>()
   for scenario in plan.scenarios {
-    forecast = Forecast(plan.plan_in(scenario), rule, limit)
+    forecast = Forecast(plan.plan_in(scenario), rule, merged_from, limit)
     parts.push(Part { chance: scenario.chance, forecast })
   }
 
-  Blend { rule, parts }
+  Blend { rule, merged_from, parts }
 }
 
 // Returns the week as if the scenario at `at` were certain.
 pub fn Blend.given(self, at: Size) -> Blend {
   require at < @parts.size
-  claim result.rule == @rule and result.parts.size == 1
+  claim result.rule == @rule and result.merged_from == @merged_from and result.parts.size == 1
   claim result.parts[0].chance.value() == Ratio(1, 1)
   claim identical(result.parts[0].forecast, @parts[at].forecast)
 
-  Blend { rule: @rule, parts: [Part { chance: Fraction(1), forecast: @parts[at].forecast }] }
+  part = Part { chance: Fraction(1), forecast: @parts[at].forecast }
+  Blend { rule: @rule, merged_from: @merged_from, parts: [part] }
 }
 
 // Whether it's the sum of a term for each scenario, which is its chance times its own number.

@@ -25,10 +25,7 @@ pub data DayForecast {
   all_covered_so_far: Fraction,  // The same, for this day and all before it.
 }
 
-// People who have at least `merged_from` days left on a morning are counted together, so a Morning
-// can't say how many more than that they have.
-pub data Forecast { rule: Rule, merged_from: Length?, days: List<DayForecast> }
-  where days.size == days_in_week
+pub data Forecast { rule: Rule, days: List<DayForecast> } where days.size == days_in_week
 
 // Puts a day's demands in the order in which the rule fills them.
 fn in_turn(demands: [Demand], rule: Rule) -> List<Demand> {
@@ -89,11 +86,17 @@ spec fn DayForecast.is_exact(
     and @all_covered_so_far.value() == past.then(draws).expected(today, :clear_week)
 }
 
-// Fails if the crew could be in more than `limit` states at any point in the week.
-pub fn Forecast.new(plan: Plan, rule: Rule, limit: StateLimit = max_states) -> Forecast {
-  claim if succeeds {
-    result.rule == rule and result.merged_from == plan.merged_from()
-  }
+// People who have at least `merged_from` days left on a morning are counted together, so a Morning
+// can't say how many more than that they have. Fails if the crew could be in more than `limit`
+// states at any point in the week.
+pub fn Forecast.new(
+  plan: Plan,
+  rule: Rule,
+  merged_from: Length?,
+  limit: StateLimit = max_states,
+) -> Forecast {
+  proved require plan.can_merge(merged_from)
+  claim if succeeds { result.rule == rule }
 
   // Every number is what you'd get by playing out every possible week, person by person, with
   // the blocks at their full lengths and the booked trips in the diaries.
@@ -103,12 +106,12 @@ pub fn Forecast.new(plan: Plan, rule: Rule, limit: StateLimit = max_states) -> F
         history_before(today, plan, rule),
         today,
         draws_on(today, plan, rule),
-        result.merged_from,
+        merged_from,
       )
     }
   }
 
-  shortened = plan.shortened()
+  shortened = plan.shortened(merged_from)
   crew = Crew(shortened)
   proof roster.groups_count_their_people(shortened)
   proof roster.groups_count_their_people(crew.groups)
@@ -132,29 +135,37 @@ pub fn Forecast.new(plan: Plan, rule: Rule, limit: StateLimit = max_states) -> F
       history_before(today, plan, rule),
       today,
       draws_on(today, plan, rule),
-      plan.merged_from(),
+      merged_from,
     )
   } by {
-    shortening_keeps_exact(days[today], plan, shortened, rule, today, plan.merged_from())
+    shortening_keeps_exact(days[today], plan, shortened, rule, today, merged_from)
   }
 
-  Forecast { rule, merged_from: plan.merged_from(), days }
+  Forecast { rule, days }
 }
 
 // Two plans that differ only in the odds after `today` have the same forecast up to then. A longer
 // trip on a later day can only change who is counted together in the morning.
-pub proof fn later_days_are_unseen(a: Plan, b: Plan, rule: Rule, today: Day) {
+pub proof fn later_days_are_unseen(
+  a: Plan,
+  b: Plan,
+  a_merged_from: Length?,
+  b_merged_from: Length?,
+  rule: Rule,
+  today: Day,
+) {
   require a.blocks == b.blocks
   require every day in 0..=today { a.days[day] == b.days[day] }
-  require Forecast(a, rule) succeeds, Forecast(b, rule) succeeds
+  require a.can_merge(a_merged_from), b.can_merge(b_merged_from)
+  require Forecast(a, rule, a_merged_from) succeeds, Forecast(b, rule, b_merged_from) succeeds
 
-  spec ours = Forecast(a, rule).days[today]
-  spec theirs = Forecast(b, rule).days[today]
+  spec ours = Forecast(a, rule, a_merged_from).days[today]
+  spec theirs = Forecast(b, rule, b_merged_from).days[today]
   claim ours.outcomes == theirs.outcomes
   claim ours.all_covered == theirs.all_covered
   claim ours.all_covered_so_far == theirs.all_covered_so_far
   claim every headcount: Headcount {
-    if headcount.is_kept(a.merged_from()) and headcount.is_kept(b.merged_from()) {
+    if headcount.is_kept(a_merged_from) and headcount.is_kept(b_merged_from) {
       ours.morning.expected(headcount) == theirs.morning.expected(headcount)
     }
   }
@@ -168,8 +179,8 @@ pub proof fn later_days_are_unseen(a: Plan, b: Plan, rule: Rule, today: Day) {
     history_before(today, a, rule),
     today,
     draws_on(today, a, rule),
-    a.merged_from(),
-    b.merged_from(),
+    a_merged_from,
+    b_merged_from,
   )
 }
 

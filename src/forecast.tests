@@ -4,15 +4,23 @@ import ./model {
   bookable, busy_base, usable,
 }
 import ./odds { Odds }
+import ./plan { no_trips }
+import ./scenario { Scenario, WholePlan }
 
-fn plan_of(blocks: [Block], draws: [Draw]) -> Plan {
+fn plan_of(blocks: [Block], draws: [Draw]) -> WholePlan {
   var days = List.filled(7, List<Demand>())
   for draw in draws {
     odds = Odds(draw.shares.map(share => Fraction(share, draw.shares.sum())))
     days[draw.day].push(Demand { length: draw.length, odds })
   }
 
-  Plan { blocks: Frozen.of(blocks.map(each => block_of(each))), days }
+  WholePlan(blocks.map(each => block_of(each)), days, [
+    Scenario { name: none, chance: Fraction(1), days: no_trips() },
+  ])
+}
+
+fn forecast_of(plan: WholePlan, rule: Rule, limit: StateLimit = max_states) -> Forecast {
+  Forecast(Plan { blocks: plan.blocks, days: plan.usual }, rule, plan.merged_from(), limit)
 }
 
 fn block_of(each: Block) -> written.Block {
@@ -22,7 +30,7 @@ fn block_of(each: Block) -> written.Block {
 }
 
 fn expect_as_in_model(blocks: [Block], draws: [Draw], rule: Rule) {
-  forecast = Forecast(plan_of(blocks, draws), rule)
+  forecast = forecast_of(plan_of(blocks, draws), rule)
   weeks = all_weeks(blocks, draws, rule.name)
   longest_trip = draws.map(draw => draw.length).max() else 1
   expect forecast.uncovered().exact_text() == average(weeks, week => week.uncovered.size)
@@ -72,7 +80,7 @@ test "the forecast matches the model in a crowded week, where each rule gives a 
   })
 
   for rule in Rule.all { expect_as_in_model(blocks, draws, rule) }
-  answers = Rule.all.map(rule => Forecast(plan_of(blocks, draws), rule).uncovered().exact_text())
+  answers = Rule.all.map(rule => forecast_of(plan_of(blocks, draws), rule).uncovered().exact_text())
   expect Set.of(answers).size == Rule.all.size
 }
 
@@ -96,7 +104,7 @@ test "the forecast matches the model where any day may run short, and the rules 
   var week = [day; 7]
   for at, length in [4, 3, 2, 2, 4, 2, 4] { week[at].in_doubt = length }
   (blocks, draws) = busy_base(week)
-  forecasts = Rule.all.map(rule => Forecast(plan_of(blocks, draws), rule))
+  forecasts = Rule.all.map(rule => forecast_of(plan_of(blocks, draws), rule))
   for rule in Rule.all { expect_as_in_model(blocks, draws, rule) }
   expect Set.of(forecasts.map(forecast => forecast.uncovered().exact_text())).size == Rule.all.size
   expect forecasts[0].days.all(each => each.all_covered.exact_text().contains("/"))
@@ -119,15 +127,15 @@ test "odds for later days change nothing on earlier ones" (
   rule: Rule,
 ) {
   changed = draws.filter(draw => draw.day <= today) + other_draws.filter(draw => draw.day > today)
-  first = Forecast(plan_of(bookable(blocks), usable(draws)), rule)
-  second = Forecast(plan_of(bookable(blocks), usable(changed)), rule)
-  if first.merged_from == second.merged_from {
+  (a, b) = (plan_of(bookable(blocks), usable(draws)), plan_of(bookable(blocks), usable(changed)))
+  (first, second) = (forecast_of(a, rule), forecast_of(b, rule))
+  if a.merged_from() == b.merged_from() {
     expect first.days[..today + 1] == second.days[..today + 1]
     return
   }
 
   // A longer trip on a later day only changes who is counted together.
-  merged_from = min(first.merged_from else max_length, second.merged_from else max_length)
+  merged_from = min(a.merged_from() else max_length, b.merged_from() else max_length)
   for day in 0..=today {
     (ours, theirs) = (first.days[day], second.days[day])
     expect ours == DayForecast { ..theirs, morning: ours.morning }
@@ -147,18 +155,18 @@ test "under any limit, a forecast is whole or refused" (
 ) {
   (blocks, draws) = busy_base(week)
   plan = plan_of(blocks, draws)
-  limited = Forecast(plan, rule, limit) catch _ {
+  limited = forecast_of(plan, rule, limit) catch _ {
     expect limit < all_weeks(blocks, draws, rule.name).size
     return
   }
 
-  expect limited == Forecast(plan, rule)
+  expect limited == forecast_of(plan, rule)
 }
 
 test "a booked trip takes its days off standby, and isn't an opening" {
   draws = List.filled_by(7, day => Draw { day, length: 1, shares: [1, 1] })
   block = Block { start: 0, days: 5, people: 1, flying: [Flying { weekday: 2, length: 2 }] }
-  forecast = Forecast(plan_of([block], draws), each(Rule.all))
+  forecast = forecast_of(plan_of([block], draws), each(Rule.all))
   expect forecast.days.map(day => day.morning.days_left()) == [[2], [1], [], [], [1], [], []]
   expect total(forecast.outcomes()).expected_openings().exact_text() == "7/2"
   expect forecast.uncovered().exact_text() == "2"

@@ -37,7 +37,7 @@ pub fn full_report(
   claim before report.rules_compared(by_rule, _) { by_rule.is_for(plan, limit) }
   claim before report.trips_by_day(forecast, _) { is_reported(forecast, plan, rule, limit) }
   claim before report.cover_by_length(forecast, _, _) { is_reported(forecast, plan, rule, limit) }
-  claim before report.people_free(forecast, _, _) { is_reported(forecast, plan, rule, limit) }
+  claim before report.people_free(forecast, _) { is_reported(forecast, plan, rule, limit) }
   claim before report.morning_odds(forecast, _, _) { is_reported(forecast, plan, rule, limit) }
 
   // The extra block is tried on the same plan under that rule, and is set beside that forecast.
@@ -66,9 +66,9 @@ pub fn full_report(
   var sections: List<Text> = [
     report.rules_compared(by_rule, style),
     report.trips_by_day(shown, style),
-    report.cover_by_length(shown, plan.usual.trip_lengths(), style),
-    report.people_free(shown, plan.usual.merged_from(), style),
-    report.morning_odds(shown, plan.usual.trip_lengths(), style),
+    report.cover_by_length(shown, plan.trip_lengths, style),
+    report.people_free(shown, style),
+    report.morning_odds(shown, plan.trip_lengths, style),
     report.starts_compared(shown, by_start, extra, style),
   ]
 

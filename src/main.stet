@@ -52,7 +52,7 @@ fn main() -> u8 {
   }
 
   style = if options.exact { Style.exact } else { :rounded }
-  extra = options.extra else plan.usual.longest()
+  extra = options.extra else plan.longest()
   output = full_report(plan, options.rule, extra, style, max_states) catch TooBig {} {
     return refuse(too_big_message(options.rule))
   }

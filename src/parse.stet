@@ -10,7 +10,7 @@ import system
 import ./block { Block }
 import ./fraction { Fraction, whole }
 import ./odds { Odds }
-import ./plan { Days, Demand, Plan, lengths_in, no_trips }
+import ./plan { Days, Demand, lengths_in, no_trips }
 import ./scenario { Scenario, WholePlan }
 import ./week { Day, Length, day_named, day_names }
 
@@ -63,13 +63,13 @@ fn Draft.finish(self) -> WholePlan {
     fail Mistake { message: "the plan has no trips line, so there's nothing to cover" }
   }
 
-  if @declared.is_empty() {
-    return WholePlan.certain(Plan { blocks: Frozen.of(@blocks), days: @usual })
-  }
-
-  scenarios = @declared.map((name, chance) => {
+  var scenarios = @declared.map((name, chance) => {
     Scenario { name, chance, days: @used.get(name)?.days else no_trips() }
   })
+
+  if @declared.is_empty() {
+    scenarios.push(Scenario { name: none, chance: Fraction(1), days: no_trips() })
+  }
 
   WholePlan(@blocks, @usual, scenarios) catch e { fail wrong_total("the scenarios", e.sum) }
 }

@@ -4,11 +4,11 @@ test "a plan has blocks and trips, in any order, with comments" {
   plan = parse_plan(
     "\u{feff}# A base\r\ntrips mon-Tue,SUNDAY 2-day 1/2 25% .25\r\n\r\n"
       + "\tblock Wed 5-day x3  # Captains\nblock Mon 1-day"
-  ).usual
+  )
 
   expect plan.blocks.value == [Block(2, 5, 3), Block(0, 1)]
-  expect plan.days.map(demands => demands.size) == [1, 1, 0, 0, 0, 0, 1]
-  expect plan.days[6][0]
+  expect plan.usual.map(demands => demands.size) == [1, 1, 0, 0, 0, 0, 1]
+  expect plan.usual[6][0]
     == Demand { length: 2, odds: Odds([Fraction(1, 2), Fraction(25, 100), Fraction(25, 100)]) }
 }
 
@@ -66,7 +66,7 @@ test "a wrong total is given as a percentage, or else as a plain fraction" {
 }
 
 test "a comment ends at a carriage return, or at a line separator" {
-  plan = parse_plan("trips Mon 1-day 0 1  # Daily{each("\r", "\u{2028}")}block Mon 3-day").usual
+  plan = parse_plan("trips Mon 1-day 0 1  # Daily{each("\r", "\u{2028}")}block Mon 3-day")
   expect plan.blocks.value == [Block(0, 3)]
 }
 
@@ -148,11 +148,11 @@ test "a plan means what its lines say, however they're written" (
   var text = blocks.map(block => block.text()).join("")
   for at, line in trips { text.add(line.text(at + 1)) }
 
-  plan = parse_plan(text).usual
+  plan = parse_plan(text)
   expect plan.blocks.value
     == blocks.map(block => Block(block.start, block.length, block.people else 1))
 
-  for day, demands in plan.days {
+  for day, demands in plan.usual {
     var written = List<(Int, List<Text>)>()
     for at, line in trips {
       if line.spans(day) or day == line.also {
@@ -346,7 +346,7 @@ test "a block line may end in booked trips, in any order" {
     block Mon 7-day x2 flying Sat 1-day flying monday 2-day  # flying Wed 1-day
     block Sat 5-day flying Mon 1-day
     trips Mon 1-day 1 0
-    """).usual
+    """)
 
   expect plan.blocks.value.map(block => (block.window, block.people))
     == [(Window(0, 7), 2), (Window(5, 5), 1)]

@@ -138,11 +138,11 @@ fn total_of_length(days: [DayForecast], length: Length) -> Tally {
   total(days.flat_map(day => day.outcomes.filter(outcome => outcome.length == length)))
 }
 
-pub fn people_free(blend: Blend, merged_from: Length?, style: Style) -> Text {
+pub fn people_free(blend: Blend, style: Style) -> Text {
   seen = blend.parts.flat_map(part => part.forecast.days.flat_map(day => day.morning.days_left()))
   var amounts = Set.of(seen).keys().sorted()
   var merged: Length? = none
-  if merged_from is some(from) and amounts.any(days => days >= from) {
+  if blend.merged_from is some(from) and amounts.any(days => days >= from) {
     amounts.retain(days => days < from)
     merged = from
   }

@@ -1,4 +1,5 @@
 import ./odds { Odds }
+import ./plan { no_trips }
 
 // One trip opens in `out_of` weeks.
 fn demand(length: Length, out_of: Int) -> Demand {
@@ -18,19 +19,22 @@ fn stormy_plan(storm_chance: Fraction) -> WholePlan {
 
 test "a scenario's odds replace the usual ones for the same day and length, and no others" {
   plan = stormy_plan(Fraction(25, 100))
-  expect plan.plan_in(plan.scenarios[0]) == plan.usual
+  expect plan.plan_in(plan.scenarios[0]) == Plan { blocks: plan.blocks, days: plan.usual }
 
   storm = plan.plan_in(plan.scenarios[1])
   expect storm.days[0] == [demand(1, 10), demand(2, 2), demand(4, 2)]
-  expect storm.days[1..] == plan.usual.days[1..]
+  expect storm.days[1..] == plan.usual[1..]
 }
 
 test "every scenario goes by the whole plan's lengths" {
   whole = stormy_plan(Fraction(1, 4))
-  scenario = whole.scenarios[each(0, 1)]
-  expect whole.plan_in(scenario).trip_lengths() == [1, 2, 4]
-  expect whole.plan_in(scenario).longest() == 4
-  expect whole.with_block(0, 8).plan_in(scenario).merged_from() == 5
+  alone = whole.only(each("calm", "storm")) else panic("it's declared")
+  for plan in [whole, alone] {
+    expect plan.usual == whole.usual
+    expect plan.trip_lengths == [1, 2, 4]
+    expect plan.longest() == 4
+    expect plan.with_block(0, 8).merged_from() == 5
+  }
 }
 
 test "the scenarios' chances have to add up to 1" {
