@@ -11,7 +11,7 @@ import ./week { Length }
 // One scenario's chance, and its week if it happens.
 pub data Part { chance: Fraction, forecast: Forecast }
 
-// The parts are in the order of the plan's scenarios. Their mornings can be added up, since all
+// The parts are in the order of the plan's cases. Their mornings can be added up, since all
 // count together the same people, who are those with at least `merged_from` days left.
 pub data Blend { rule: Rule, merged_from: Length?, parts: List<Part> }
 
@@ -20,31 +20,38 @@ pub fn Blend.new(plan: WholePlan, rule: Rule, limit: StateLimit = max_states) ->
   claim if succeeds {
     result.rule == rule
       and result.merged_from == plan.merged_from()
-      and result.parts.size == plan.scenarios.size
+      and result.parts.size == plan.prospect.cases().size
   }
 
   claim if succeeds {
-    every at, scenario in plan.scenarios {
-      result.parts[at].chance == scenario.chance
+    every at, case in plan.prospect.cases() {
+      result.parts[at].chance == case.chance
         and identical(
           result.parts[at].forecast,
-          Forecast(plan.plan_in(scenario), rule, plan.merged_from(), limit),
+          Forecast(plan.plan_in(case), rule, plan.merged_from(), limit),
         )
     }
   }
 
   // It's refused only if some scenario would be on its own.
   claim if fails {
-    any scenario in plan.scenarios {
-      Forecast(plan.plan_in(scenario), rule, plan.merged_from(), limit) fails
+    any case in plan.prospect.cases() {
+      Forecast(plan.plan_in(case), rule, plan.merged_from(), limit) fails
     }
   }
 
   merged_from = plan.merged_from()
   var parts = List<Part>()
-  for scenario in plan.scenarios {
-    forecast = Forecast(plan.plan_in(scenario), rule, merged_from, limit)
-    parts.push(Part { chance: scenario.chance, forecast })
+  cases = plan.prospect.cases()
+  for done, case in cases {
+    invariant parts.size == done and every at, earlier in cases[..done] {
+      Forecast(plan.plan_in(earlier), rule, merged_from, limit) returns made
+        and parts[at].chance == earlier.chance
+        and identical(parts[at].forecast, made)
+    }
+
+    forecast = Forecast(plan.plan_in(case), rule, merged_from, limit)
+    parts.push(Part { chance: case.chance, forecast })
   }
 
   Blend { rule, merged_from, parts }

@@ -4,8 +4,7 @@ import ./model {
   bookable, busy_base, usable,
 }
 import ./odds { Odds }
-import ./plan { no_trips }
-import ./scenario { Scenario, WholePlan }
+import ./scenario { WholePlan }
 
 fn plan_of(blocks: [Block], draws: [Draw]) -> WholePlan {
   var days = List.filled(7, List<Demand>())
@@ -14,9 +13,7 @@ fn plan_of(blocks: [Block], draws: [Draw]) -> WholePlan {
     days[draw.day].push(Demand { length: draw.length, odds })
   }
 
-  WholePlan(blocks.map(each => block_of(each)), days, [
-    Scenario { name: none, chance: Fraction(1), days: no_trips() },
-  ])
+  WholePlan(blocks.map(each => block_of(each)), days)
 }
 
 fn forecast_of(plan: WholePlan, rule: Rule, limit: StateLimit = max_states) -> Forecast {

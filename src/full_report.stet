@@ -49,7 +49,8 @@ pub fn full_report(
 
   // Each scenario's row is under that same rule, and the same choice of start.
   claim before report.by_scenario(scenarios, without, starts, _) {
-    scenarios == plan.scenarios
+    plan.prospect is :one_of(declared)
+      and scenarios == declared
       and is_reported(without, plan, rule, limit)
       and identical(starts, compare_starts(plan, without.rule, extra, limit))
   }
@@ -72,8 +73,8 @@ pub fn full_report(
     report.starts_compared(shown, by_start, extra, style),
   ]
 
-  if plan.has_scenario_lines() {
-    sections.push(report.by_scenario(plan.scenarios, shown, by_start, style))
+  if plan.prospect is :one_of(scenarios) {
+    sections.push(report.by_scenario(scenarios, shown, by_start, style))
   }
 
   sections.join("\n")

@@ -63,13 +63,9 @@ fn Draft.finish(self) -> WholePlan {
     fail Mistake { message: "the plan has no trips line, so there's nothing to cover" }
   }
 
-  var scenarios = @declared.map((name, chance) => {
+  scenarios = @declared.map((name, chance) => {
     Scenario { name, chance, days: @used.get(name)?.days else no_trips() }
   })
-
-  if @declared.is_empty() {
-    scenarios.push(Scenario { name: none, chance: Fraction(1), days: no_trips() })
-  }
 
   WholePlan(@blocks, @usual, scenarios) catch e { fail wrong_total("the scenarios", e.sum) }
 }

@@ -273,12 +273,15 @@ test "scenarios keep the order in which they're declared, even after the lines t
     scenario in 25%
     """)
 
-  read_back = plan.scenarios.map(scenario => {
-    odds = plan.plan_in(scenario).days[0].flat_map(demand => chances_in(demand.odds))
-    "{scenario.name else "?"} {scenario.chance.exact_text()}: {odds.join(" ")}"
+  :one_of(scenarios) = plan.prospect else panic("it declares scenarios")
+  expect scenarios.map(scenario => scenario.name) == ["flu-2", "calm", "in"]
+
+  read_back = plan.prospect.cases().map(case => {
+    odds = plan.plan_in(case).days[0].flat_map(demand => chances_in(demand.odds))
+    "{case.chance.exact_text()}: {odds.join(" ")}"
   })
 
-  expect read_back == ["flu-2 1/4: 1/4 3/4", "calm 1/2: 1/2 1/2", "in 1/4: 1/4 3/4"]
+  expect read_back == ["1/4: 1/4 3/4", "1/2: 1/2 1/2", "1/4: 1/4 3/4"]
 }
 
 test "a scenario line has a name, and a chance above 0" {

@@ -199,9 +199,8 @@ pub fn by_scenario(scenarios: [Scenario], without: Blend, starts: Choice, style:
   helps = starts.improves_on(without)
   var rows = List<List<Text>>()
   for at, scenario in scenarios {
-    name = scenario.name else panic("a declared scenario has a name")
     with_extra = if helps { starts.winner().given(at).uncovered() } else { none }
-    rows.push(scenario_row(name, scenario.chance, without.given(at), with_extra, style))
+    rows.push(scenario_row(scenario.name, scenario.chance, without.given(at), with_extra, style))
   }
 
   with_extra = if helps { starts.winner().uncovered() } else { none }

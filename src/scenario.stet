@@ -1,16 +1,37 @@
-// What the scheduler supplies, and the Plan that it gives for each scenario.
+// What the scheduler supplies, and the Plan that it gives in each case.
 import ./block { Block }
 import ./fraction { Fraction }
 import ./odds { WrongTotal }
-import ./plan { Days, Demand, Plan, has_length, lengths_in }
+import ./plan { Days, Demand, Plan, has_length, lengths_in, no_trips }
 import ./ratio { Ratio }
 import ./week { Day, Length, days_in_week, max_length }
 
-// `days` has only the odds that are given for it by `in`. A plan with no scenario lines has one
-// scenario, which has no name.
-pub data Scenario { name: Text?, chance: Fraction, days: Days }
+// `days` has only the odds that are given for it by `in`.
+pub data Scenario { name: Text, chance: Fraction, days: Days }
 
-pub spec fn total_chance(scenarios: [Scenario]) -> Ratio {
+// What the week may bring. It's certain if the plan declares no scenarios, or is cut down to one,
+// and then these Days replace the usual odds as a scenario's do.
+pub type Prospect = certain(Days) | one_of(List<Scenario>)
+
+// A week to forecast, which happens with this chance. `days` replaces the usual odds.
+pub data Case { chance: Fraction, days: Days }
+
+pub fn Prospect.cases(self) -> List<Case> {
+  claim match self {
+    :certain(days) =>
+      result.size == 1 and result[0].chance.value() == Ratio(1, 1) and result[0].days == days
+    :one_of(scenarios) => result.size == scenarios.size and every at, scenario in scenarios {
+      result[at].chance == scenario.chance and result[at].days == scenario.days
+    }
+  }
+
+  match self {
+    :certain(days) => [Case { chance: Fraction(1), days }]
+    :one_of(scenarios) => scenarios.map(each => Case { chance: each.chance, days: each.days })
+  }
+}
+
+spec fn total_chance(scenarios: [Scenario]) -> Ratio {
   Ratio.sum(scenarios.map(scenario => scenario.chance.value()))
 }
 
@@ -22,28 +43,46 @@ spec fn has_lengths_of(lengths: [Length], days: Days) -> Bool {
 
 pub type WholePlan {
   pub readonly blocks: Frozen<List<Block>>,
-  pub readonly usual: Days,                 // The odds of the lines without `in`.
-  pub readonly scenarios: List<Scenario>,   // Exactly one of them happens.
+  pub readonly usual: Days,  // The odds of the lines without `in`.
+  pub readonly prospect: Prospect,
   pub readonly trip_lengths: List<Length>,  // Each one that a trips line names, from the shortest.
 }
-  claim total_chance(@scenarios).equals(Ratio(1, 1))
+  claim if @prospect is :one_of(scenarios) { total_chance(scenarios).equals(Ratio(1, 1)) }
   claim has_lengths_of(@trip_lengths, @usual)
-  claim every scenario in @scenarios { has_lengths_of(@trip_lengths, scenario.days) }
-
-pub fn WholePlan.new(blocks: [Block], usual: Days, scenarios: [Scenario]) -> WholePlan {
-  // The scenarios are refused if their chances don't add up to 1, and only then.
-  claim succeeds == total_chance(scenarios).equals(Ratio(1, 1))
-  claim if succeeds {
-    result.blocks.value == blocks and result.usual == usual and result.scenarios == scenarios
+  claim match @prospect {
+    :certain(days) => has_lengths_of(@trip_lengths, days)
+    :one_of(scenarios) => every each in scenarios { has_lengths_of(@trip_lengths, each.days) }
   }
 
-  claim if succeeds { result.trip_lengths == lengths_named(usual, scenarios) }
+// If there are no scenarios, the usual odds are certain to hold.
+pub fn WholePlan.new(blocks: [Block], usual: Days, scenarios: [Scenario] = []) -> WholePlan {
+  // The scenarios are refused if their chances don't add up to 1, and only then.
+  claim succeeds == (scenarios.is_empty() or total_chance(scenarios).equals(Ratio(1, 1)))
+  claim if succeeds {
+    result.blocks.value == blocks
+      and result.usual == usual
+      and result.trip_lengths == lengths_named(usual, scenarios)
+  }
+
+  claim if succeeds {
+    match result.prospect {
+      :certain(days) => scenarios.is_empty() and every demands in days { demands.is_empty() }
+      :one_of(kept) => not scenarios.is_empty() and kept == scenarios
+    }
+  }
+
+  if not scenarios.is_empty() { check_total(scenarios) }
+
+  prospect: Prospect = if scenarios.is_empty() { :certain(no_trips()) } else { :one_of(scenarios) }
+  trip_lengths = lengths_named(usual, scenarios)
+  WholePlan { blocks: Frozen.of(copy blocks), usual, prospect, trip_lengths }
+}
+
+fn check_total(scenarios: [Scenario]) {
+  claim succeeds == total_chance(scenarios).equals(Ratio(1, 1))
 
   sum = Fraction.sum(scenarios.map(scenario => scenario.chance))
   if sum.compare(Fraction(1)) != 0 { fail WrongTotal { sum } }
-
-  trip_lengths = lengths_named(usual, scenarios)
-  WholePlan { blocks: Frozen.of(copy blocks), usual, scenarios, trip_lengths }
 }
 
 fn lengths_named(usual: Days, scenarios: [Scenario]) -> List<Length> {
@@ -55,17 +94,18 @@ fn lengths_named(usual: Days, scenarios: [Scenario]) -> List<Length> {
   Set.of(lengths_in(usual) + scenarios.flat_map(each => lengths_in(each.days))).keys().sorted()
 }
 
-pub fn WholePlan.has_scenario_lines(self) -> Bool { @scenarios.any(each => each.name is not none) }
-
-// Returns the plan that holds if this scenario happens.
-pub fn WholePlan.plan_in(self, scenario: Scenario) -> Plan {
+// Returns the plan that holds in this case.
+pub fn WholePlan.plan_in(self, case: Case) -> Plan {
   claim result.blocks == @blocks
 
-  // It has the scenario's own odds, and the usual ones for each other day and length.
+  // None of its trips is longer than the whole plan's longest.
+  claim if has_lengths_of(@trip_lengths, case.days) { result.can_merge(@merged_from()) }
+
+  // It has the case's own odds, and the usual ones for each other day and length.
   claim every day: Day, demand: Demand {
     result.days[day].count_of(demand)
-      == if any own in scenario.days[day] { own.length == demand.length } {
-        scenario.days[day].count_of(demand)
+      == if any own in case.days[day] { own.length == demand.length } {
+        case.days[day].count_of(demand)
       } else {
         @usual[day].count_of(demand)
       }
@@ -73,7 +113,7 @@ pub fn WholePlan.plan_in(self, scenario: Scenario) -> Plan {
 
   Plan {
     blocks: @blocks,
-    days: List.filled_by(days_in_week, day => replaced(@usual[day], scenario.days[day])),
+    days: List.filled_by(days_in_week, day => replaced(@usual[day], case.days[day])),
   }
 }
 
@@ -84,20 +124,17 @@ fn replaced(usual: [Demand], own: [Demand]) -> List<Demand> {
 // Returns the plan as if the scenario with this name were certain, or none if there isn't one. It
 // keeps the lengths of all the scenarios, so its report has the same columns.
 pub fn WholePlan.only(self, name: Str) -> WholePlan? {
-  claim (result is none) == every scenario in @scenarios { scenario.name != name }
-  claim if result is some(alone) {
-    alone == WholePlan { ..self, scenarios: alone.scenarios }
-      and alone.scenarios.size == 1
-      and any scenario in @scenarios {
-        scenario.name == name and alone.scenarios[0].days == scenario.days
-      }
+  claim (result is not none)
+    == (@prospect is :one_of(scenarios) and any scenario in scenarios { scenario.name == name })
+  claim if result is some(alone) and @prospect is :one_of(scenarios) {
+    any scenario in scenarios {
+      scenario.name == name and alone == WholePlan { ..self, prospect: :certain(scenario.days) }
+    }
   }
 
-  scenario = try @scenarios.first_where(each => each.name == name)
-  WholePlan {
-    ..self,
-    scenarios: [Scenario { name: none, chance: Fraction(1), days: scenario.days }],
-  }
+  :one_of(scenarios) = @prospect else return none
+  scenario = try scenarios.first_where(each => each.name == name)
+  WholePlan { ..self, prospect: :certain(scenario.days) }
 }
 
 // Returns the plan with one more person on standby, in every scenario.

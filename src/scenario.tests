@@ -1,5 +1,4 @@
 import ./odds { Odds }
-import ./plan { no_trips }
 
 // One trip opens in `out_of` weeks.
 fn demand(length: Length, out_of: Int) -> Demand {
@@ -19,9 +18,9 @@ fn stormy_plan(storm_chance: Fraction) -> WholePlan {
 
 test "a scenario's odds replace the usual ones for the same day and length, and no others" {
   plan = stormy_plan(Fraction(25, 100))
-  expect plan.plan_in(plan.scenarios[0]) == Plan { blocks: plan.blocks, days: plan.usual }
+  expect plan.plan_in(plan.prospect.cases()[0]) == Plan { blocks: plan.blocks, days: plan.usual }
 
-  storm = plan.plan_in(plan.scenarios[1])
+  storm = plan.plan_in(plan.prospect.cases()[1])
   expect storm.days[0] == [demand(1, 10), demand(2, 2), demand(4, 2)]
   expect storm.days[1..] == plan.usual[1..]
 }
