@@ -3,7 +3,7 @@ import ./forecast { Forecast }
 import ./fraction { Fraction }
 import ./ratio { Ratio }
 import ./rules { Rule }
-import ./scenario { WholePlan }
+import ./whole_plan { WholePlan }
 import ./spread { StateLimit, max_states }
 import ./tally { Tally }
 import ./week { Length }

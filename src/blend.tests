@@ -2,7 +2,7 @@ import ./block { Block }
 import ./forecast { total }
 import ./odds { Odds }
 import ./plan { Days, Demand, no_trips }
-import ./scenario { Scenario }
+import ./whole_plan { Scenario }
 import ./spread { TooBig }
 
 // Up to `most` 2-day trips open on Monday, and each number is as likely as the others.

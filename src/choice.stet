@@ -3,7 +3,7 @@
 import ./blend { Blend }
 import ./fraction { find_least }
 import ./rules { Rule }
-import ./scenario { WholePlan }
+import ./whole_plan { WholePlan }
 import ./spread { StateLimit, TooBig }
 import ./week { Day, Length, days_in_week }
 

@@ -4,7 +4,7 @@ import ./model {
   bookable, busy_base, usable,
 }
 import ./odds { Odds }
-import ./scenario { WholePlan }
+import ./whole_plan { WholePlan }
 
 fn plan_of(blocks: [Block], draws: [Draw]) -> WholePlan {
   var days = List.filled(7, List<Demand>())

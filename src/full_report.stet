@@ -3,7 +3,7 @@ import ./blend { Blend }
 import ./choice { ByRule, compare_beside, compare_rules, compare_starts }
 import ./report { Style }
 import ./rules { Rule }
-import ./scenario { WholePlan }
+import ./whole_plan { WholePlan }
 import ./spread { StateLimit }
 import ./week { Length }
 

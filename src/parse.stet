@@ -11,7 +11,7 @@ import ./block { Block }
 import ./fraction { Fraction, whole }
 import ./odds { Odds }
 import ./plan { Days, Demand, lengths_in, no_trips }
-import ./scenario { Scenario, WholePlan }
+import ./whole_plan { Scenario, WholePlan }
 import ./week { Day, Length, day_named, day_names }
 
 // What's wrong with a plan, in words for the scheduler.

@@ -5,7 +5,7 @@ import ./choice { ByRule, Choice }
 import ./forecast { DayForecast, Forecast, total }
 import ./fraction { Fraction, decimal_text, whole }
 import ./rules { Rule }
-import ./scenario { Scenario }
+import ./whole_plan { Scenario }
 import ./tally { Tally }
 import ./week { Day, Length, day_names, days_in_week }
 
