@@ -4,7 +4,7 @@ import ./blend { Blend }
 import ./fraction { find_least }
 import ./rules { Rule }
 import ./whole_plan { WholePlan }
-import ./spread { StateLimit, TooBig }
+import ./spread { StateLimit }
 import ./week { Day, Length, days_in_week }
 
 // `best` is a position in `forecasts`.
@@ -44,69 +44,6 @@ pub fn Choice.improves_on(self, other: Blend) -> Bool {
   claim result == not other.uncovered().is_at_most(@winner().uncovered())
 
   @winner().uncovered().compare(other.uncovered()) < 0
-}
-
-pub fn compare_rules(plan: WholePlan, limit: StateLimit) -> Choice {
-  // Each rule's forecast is at that rule's position.
-  claim if succeeds { result.forecasts.size == Rule.all.size }
-  claim if succeeds {
-    every rule: Rule {
-      identical(result.forecasts[Int(rule)], Blend(plan, rule, limit))
-    }
-  }
-
-  claim if succeeds {
-    every rule: Rule {
-      result.winner().uncovered().is_at_most(Blend(plan, rule, limit).uncovered())
-    }
-  }
-
-  claim if succeeds {
-    identical(result.winner(), Blend(plan, result.winner().rule, limit))
-  }
-
-  Choice(Rule.all.map(rule => Blend(plan, rule, limit)))
-}
-
-// The rules' forecasts, each at its rule's position. One that's too big is none, and then there's
-// no Choice, so no rule can be called best.
-pub type ByRule = complete(Choice) | partial(List<Blend?>)
-
-// Whether it has the forecast of every rule that fits the limit, and is partial only if one
-// doesn't.
-pub spec fn ByRule.is_for(self, plan: WholePlan, limit: StateLimit) -> Bool {
-  match self {
-    :complete(choice) => choice.forecasts.size == Rule.all.size and every rule: Rule {
-      Blend(plan, rule, limit) returns forecast and identical(choice.forecasts[Int(rule)], forecast)
-    }
-    :partial(forecasts) => forecasts.size == Rule.all.size
-      and (any forecast in forecasts { forecast is none })
-      and every rule: Rule {
-        if forecasts[Int(rule)] is some(kept) {
-          Blend(plan, rule, limit) returns forecast and identical(kept, forecast)
-        } else {
-          Blend(plan, rule, limit) fails
-        }
-      }
-  }
-}
-
-// Sets the other rules beside one that's already forecast. None of them can refuse the plan.
-pub fn compare_beside(named: Blend, plan: WholePlan, limit: StateLimit) -> ByRule {
-  proved require Blend(plan, named.rule, limit) returns forecast and identical(named, forecast)
-  claim result.is_for(plan, limit)
-
-  var forecasts = List<Blend?>()
-  for rule in Rule.all {
-    forecasts.push(if rule == named.rule { named } else { forecast_if_it_fits(plan, rule, limit) })
-  }
-
-  known = forecasts.filter_map(forecast => forecast)
-  if known.size == forecasts.size { :complete(Choice(known)) } else { :partial(forecasts) }
-}
-
-fn forecast_if_it_fits(plan: WholePlan, rule: Rule, limit: StateLimit) -> Blend? {
-  Blend(plan, rule, limit) catch TooBig {} { return none }
 }
 
 // Tries one extra block on each day. The forecasts are in the order of their starts, from Monday.

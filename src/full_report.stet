@@ -1,6 +1,7 @@
 // Decides which forecasts are made, and which of them each table of the report shows.
 import ./blend { Blend }
-import ./choice { ByRule, compare_beside, compare_rules, compare_starts }
+import ./by_rule { compare_rules }
+import ./choice { compare_starts }
 import ./report { Style }
 import ./rules { Rule }
 import ./whole_plan { WholePlan }
@@ -11,8 +12,9 @@ import ./week { Length }
 spec fn is_reported(forecast: Blend, plan: WholePlan, rule: Rule?, limit: StateLimit) -> Bool {
   match rule {
     some(named) => Blend(plan, named, limit) returns reported and identical(forecast, reported)
-    none => compare_rules(plan, limit) returns by_rule
-      and Blend(plan, by_rule.winner().rule, limit) returns reported
+    none => compare_rules(plan, none, limit) returns by_rule
+      and by_rule.best is some(best)
+      and Blend(plan, best, limit) returns reported
       and identical(forecast, reported)
   }
 }
@@ -55,14 +57,8 @@ pub fn full_report(
       and identical(starts, compare_starts(plan, without.rule, extra, limit))
   }
 
-  (shown, by_rule) = if rule is some(named) {
-    forecast = Blend(plan, named, limit)
-    (forecast, compare_beside(forecast, plan, limit))
-  } else {
-    choice = compare_rules(plan, limit)
-    (copy choice.winner(), ByRule.complete(choice))
-  }
-
+  by_rule = compare_rules(plan, rule, limit)
+  shown = by_rule.forecast_of(rule else by_rule.best else panic("with no name, all four rules fit"))
   by_start = compare_starts(plan, shown.rule, extra, limit)
   var sections: List<Text> = [
     report.rules_compared(by_rule, style),

@@ -1,7 +1,8 @@
 // Lays out the results as tables.
 import unicode { Align, format_table }
 import ./blend { Blend }
-import ./choice { ByRule, Choice }
+import ./by_rule { ByRule }
+import ./choice { Choice }
 import ./forecast { DayForecast, Forecast, total }
 import ./fraction { Fraction, decimal_text, whole }
 import ./rules { Rule }
@@ -72,12 +73,9 @@ fn week_row(name: Str, blend: Blend, is_best: Bool, style: Style) -> List<Text> 
 pub fn rules_compared(by_rule: ByRule, style: Style) -> Text {
   var rows = List<List<Text>>(), legend = ""
   for at, rule in Rule.all {
-    rows.push(match by_rule {
-      :complete(choice) => week_row(rule.name, choice.forecasts[at], choice.is_best(at), style)
-      :partial(forecasts) => match forecasts[at] {
-        some(forecast) => week_row(rule.name, forecast, false, style)
-        none => row(rule.name, ["too big", "-", "-"])
-      }
+    rows.push(match by_rule.forecasts[at] {
+      some(forecast) => week_row(rule.name, forecast, by_rule.is_best(rule), style)
+      none => row(rule.name, ["too big", "-", "-"])
     })
 
     legend.add("  {rule.name}: {rule.summary}\n")
