@@ -4,7 +4,7 @@ import ./fraction { Fraction }
 import ./ratio { Ratio }
 import ./rules { Rule }
 import ./whole_plan { WholePlan }
-import ./spread { StateLimit, max_states }
+import ./spread { StateLimit }
 import ./tally { Tally }
 import ./week { Length }
 
@@ -16,7 +16,7 @@ pub data Part { chance: Fraction, forecast: Forecast }
 pub data Blend { rule: Rule, merged_from: Length?, parts: List<Part> }
 
 // Only one scenario's states are in memory at a time, and each has the whole limit to itself.
-pub fn Blend.new(plan: WholePlan, rule: Rule, limit: StateLimit = max_states) -> Blend {
+pub fn Blend.new(plan: WholePlan, rule: Rule, limit: StateLimit) -> Blend {
   claim if succeeds {
     result.rule == rule
       and result.merged_from == plan.merged_from()

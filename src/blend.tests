@@ -3,7 +3,7 @@ import ./forecast { total }
 import ./odds { Odds }
 import ./plan { Days, Demand, no_trips }
 import ./whole_plan { Scenario }
-import ./spread { TooBig }
+import ./spread { TooBig, max_states }
 
 // Up to `most` 2-day trips open on Monday, and each number is as likely as the others.
 fn up_to(most: Size) -> Days {
@@ -21,7 +21,7 @@ fn two_people(calm: Days, storm: Days) -> WholePlan {
 
 test "numbers are weighted by the scenarios' chances, and a share by their openings too" {
   // A calm week covers its half a trip. In a storm 2 open, and 3/5 of a trip is lost.
-  blend = Blend(two_people(up_to(1), up_to(4)), :tightest)
+  blend = Blend(two_people(up_to(1), up_to(4)), :tightest, max_states)
   expect blend.uncovered().exact_text() == "3/20"
   expect blend.weighted(forecast => forecast.all_covered()).exact_text() == "9/10"
 

@@ -11,7 +11,7 @@ import ./plan { Demand, Plan }
 import ./ratio { Ratio, sum_goes_on, sums_join }
 import ./roster { people_in, people_of }
 import ./rules { Rule }
-import ./spread { Spread, StateLimit, max_states }
+import ./spread { Spread, StateLimit }
 import ./tally { Tally }
 import ./week { Day, Length, days_in_week, max_length }
 
@@ -89,12 +89,7 @@ spec fn DayForecast.is_exact(
 // People who have at least `merged_from` days left on a morning are counted together, so a Morning
 // can't say how many more than that they have. Fails if the crew could be in more than `limit`
 // states at any point in the week.
-pub fn Forecast.new(
-  plan: Plan,
-  rule: Rule,
-  merged_from: Length?,
-  limit: StateLimit = max_states,
-) -> Forecast {
+pub fn Forecast.new(plan: Plan, rule: Rule, merged_from: Length?, limit: StateLimit) -> Forecast {
   proved require plan.can_merge(merged_from)
   claim if succeeds { result.rule == rule }
 
@@ -152,15 +147,17 @@ pub proof fn later_days_are_unseen(
   a_merged_from: Length?,
   b_merged_from: Length?,
   rule: Rule,
+  limit: StateLimit,
   today: Day,
 ) {
   require a.blocks == b.blocks
   require every day in 0..=today { a.days[day] == b.days[day] }
   require a.can_merge(a_merged_from), b.can_merge(b_merged_from)
-  require Forecast(a, rule, a_merged_from) succeeds, Forecast(b, rule, b_merged_from) succeeds
+  require Forecast(a, rule, a_merged_from, limit) succeeds,
+    Forecast(b, rule, b_merged_from, limit) succeeds
 
-  spec ours = Forecast(a, rule, a_merged_from).days[today]
-  spec theirs = Forecast(b, rule, b_merged_from).days[today]
+  spec ours = Forecast(a, rule, a_merged_from, limit).days[today]
+  spec theirs = Forecast(b, rule, b_merged_from, limit).days[today]
   claim ours.outcomes == theirs.outcomes
   claim ours.all_covered == theirs.all_covered
   claim ours.all_covered_so_far == theirs.all_covered_so_far

@@ -4,6 +4,7 @@ import ./model {
   bookable, busy_base, usable,
 }
 import ./odds { Odds }
+import ./spread { max_states }
 import ./whole_plan { WholePlan }
 
 fn plan_of(blocks: [Block], draws: [Draw]) -> WholePlan {

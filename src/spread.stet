@@ -42,9 +42,12 @@ fn Weight.add_step(edit self, before: Weight, chance: Nat, is_clear: Bool) {
 
 spec fn mass(weights: [Weight]) -> Int { weights.sum(weight => weight.all.value()) }
 
-// An ordinary base takes 400 to 800 bytes a state, so one of 1 GB fits, and none reaches 4 GB.
+// An ordinary base takes 400 to 800 bytes a state, so one of 1 GB fits. This doesn't bound memory:
+// many different blocks or long fractions make a state bigger, and a refusal has taken over 6 GB.
 pub const max_states = 3_000_000
 
+// The program always uses `max_states`. It's passed down from main so that a test can pass a small
+// limit, since reaching the real one takes gigabytes.
 pub type StateLimit = Int where 1 <= it <= max_states
 
 // The crew could be in more states than the limit allows.
@@ -87,7 +90,7 @@ pub spec fn Spread.follows(self, past: History, today: Int) -> Bool {
 }
 
 // The crew on the eve of the week.
-pub fn Spread.certain(crew: Crew, limit: StateLimit = max_states) -> Spread {
+pub fn Spread.certain(crew: Crew, limit: StateLimit) -> Spread {
   claim every past: History {
     if past.draws.is_empty() and are_alike(people_of(crew.groups), past.people, -1) {
       result.follows(past, -1)

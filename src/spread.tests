@@ -2,7 +2,7 @@ import ./crew { Group }
 import ./week { Window }
 
 fn one_person_for(length: Length) -> Spread {
-  Spread.certain(Crew([Group { window: Window(0, length), people: 1 }]))
+  Spread.certain(Crew([Group { window: Window(0, length), people: 1 }]), max_states)
 }
 
 // Opens one trip half the time, and returns the expected number that are uncovered.
