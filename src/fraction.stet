@@ -81,6 +81,10 @@ pub spec fn Fraction.is_at_most(self, other: Fraction) -> Bool {
   @top.value() * other.bottom.value() <= other.top.value() * @bottom.value()
 }
 
+pub proof fn at_most_is_transitive(a: Fraction, b: Fraction, c: Fraction) {
+  claim if a.is_at_most(b) and b.is_at_most(c) { a.is_at_most(c) }
+}
+
 // Returns -1, 0 or 1, as this is less than, equal to or greater than `other`.
 pub fn Fraction.compare(self, other: Fraction) -> Int {
   claim (result <= 0) == @is_at_most(other)

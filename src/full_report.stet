@@ -1,7 +1,7 @@
 // Decides which forecasts are made, and which of them each table of the report shows.
 import ./blend { Blend }
 import ./by_rule { compare_rules }
-import ./choice { compare_starts }
+import ./by_start { compare_starts }
 import ./report { Style }
 import ./rules { Rule }
 import ./whole_plan { WholePlan }
@@ -28,7 +28,9 @@ pub fn full_report(
 ) -> Text {
   // If a rule is named, it's refused just if one of that rule's own forecasts is.
   claim if rule is some(named) {
-    fails == (Blend(plan, named, limit) fails or compare_starts(plan, named, extra, limit) fails)
+    succeeds
+      == (Blend(plan, named, limit) returns without
+        and compare_starts(plan, without, extra, limit) succeeds)
   }
 
   // Otherwise all four rules have to fit.
@@ -45,7 +47,7 @@ pub fn full_report(
   // The extra block is tried on the same plan under that rule, and is set beside that forecast.
   claim before report.starts_compared(without, starts, length, _) {
     is_reported(without, plan, rule, limit)
-      and identical(starts, compare_starts(plan, without.rule, extra, limit))
+      and identical(starts, compare_starts(plan, without, extra, limit))
       and length == extra
   }
 
@@ -54,12 +56,12 @@ pub fn full_report(
     plan.prospect is :one_of(declared)
       and scenarios == declared
       and is_reported(without, plan, rule, limit)
-      and identical(starts, compare_starts(plan, without.rule, extra, limit))
+      and identical(starts, compare_starts(plan, without, extra, limit))
   }
 
   by_rule = compare_rules(plan, rule, limit)
   shown = by_rule.forecast_of(rule else by_rule.best else panic("with no name, all four rules fit"))
-  by_start = compare_starts(plan, shown.rule, extra, limit)
+  by_start = compare_starts(plan, shown, extra, limit)
   var sections: List<Text> = [
     report.rules_compared(by_rule, style),
     report.trips_by_day(shown, style),

@@ -2,7 +2,7 @@
 import unicode { Align, format_table }
 import ./blend { Blend }
 import ./by_rule { ByRule }
-import ./choice { Choice }
+import ./by_start { ByStart }
 import ./forecast { DayForecast, Forecast, total }
 import ./fraction { Fraction, decimal_text, whole }
 import ./rules { Rule }
@@ -174,16 +174,15 @@ pub fn morning_odds(blend: Blend, lengths: [Length], style: Style) -> Text {
   section("Chance each morning that somebody can take a trip", length_header(lengths), rows)
 }
 
-pub fn starts_compared(without: Blend, choice: Choice, length: Length, style: Style) -> Text {
-  helps = choice.improves_on(without)
+pub fn starts_compared(without: Blend, starts: ByStart, length: Length, style: Style) -> Text {
   var rows: List<List<Text>> = [week_row("None", without, false, style)]
-  for start, forecast in choice.forecasts {
-    rows.push(week_row(day_names[start], forecast, helps and choice.is_best(start), style))
+  for start, forecast in starts.forecasts {
+    rows.push(week_row(day_names[start], forecast, starts.is_best(start), style))
   }
 
-  advice = if helps {
-    fall = style.fall(without.uncovered(), choice.winner().uncovered())
-    "Start it on {day_names[choice.best]}: expected uncovered trips fall {fall}."
+  advice = if starts.recommended is some(best) {
+    fall = style.fall(without.uncovered(), starts.forecasts[best].uncovered())
+    "Start it on {day_names[best]}: expected uncovered trips fall {fall}."
   } else {
     "No start leaves fewer trips uncovered."
   }
@@ -193,15 +192,14 @@ pub fn starts_compared(without: Blend, choice: Choice, length: Length, style: St
 }
 
 // Every row is under the same rule and the same start, which were picked for all the scenarios.
-pub fn by_scenario(scenarios: [Scenario], without: Blend, starts: Choice, style: Style) -> Text {
-  helps = starts.improves_on(without)
+pub fn by_scenario(scenarios: [Scenario], without: Blend, starts: ByStart, style: Style) -> Text {
   var rows = List<List<Text>>()
   for at, scenario in scenarios {
-    with_extra = if helps { starts.winner().given(at).uncovered() } else { none }
+    with_extra = starts.recommended.map(best => starts.forecasts[best].given(at).uncovered())
     rows.push(scenario_row(scenario.name, scenario.chance, without.given(at), with_extra, style))
   }
 
-  with_extra = if helps { starts.winner().uncovered() } else { none }
+  with_extra = starts.recommended.map(best => starts.forecasts[best].uncovered())
   rows.push(scenario_row("All", Fraction(1), without, with_extra, style))
   header = row("Scenario", ["Chance", "Openings"]) + week_columns + ["With extra block"]
   section("By scenario (rule: {without.rule.name})", header, rows)
