@@ -2,6 +2,7 @@
 import ./blend { Blend }
 import ./by_rule { compare_rules }
 import ./by_start { compare_starts }
+import ./columns { columns_for }
 import ./report { Style }
 import ./rules { Rule }
 import ./whole_plan { WholePlan }
@@ -41,7 +42,7 @@ pub fn full_report(
   claim before report.rules_compared(by_rule, _) { by_rule.is_for(plan, limit) }
   claim before report.trips_by_day(forecast, _) { is_reported(forecast, plan, rule, limit) }
   claim before report.cover_by_length(forecast, _, _) { is_reported(forecast, plan, rule, limit) }
-  claim before report.people_free(forecast, _) { is_reported(forecast, plan, rule, limit) }
+  claim before report.people_free(forecast, _, _) { is_reported(forecast, plan, rule, limit) }
   claim before report.morning_odds(forecast, _, _) { is_reported(forecast, plan, rule, limit) }
 
   // The extra block is tried on the same plan under that rule, and is set beside that forecast.
@@ -66,7 +67,7 @@ pub fn full_report(
     report.rules_compared(by_rule, style),
     report.trips_by_day(shown, style),
     report.cover_by_length(shown, plan.trip_lengths, style),
-    report.people_free(shown, style),
+    report.people_free(shown, columns_for(shown), style),
     report.morning_odds(shown, plan.trip_lengths, style),
     report.starts_compared(shown, by_start, extra, style),
   ]

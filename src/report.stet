@@ -3,6 +3,7 @@ import unicode { Align, format_table }
 import ./blend { Blend }
 import ./by_rule { ByRule }
 import ./by_start { ByStart }
+import ./columns { Column }
 import ./forecast { DayForecast, Forecast, total }
 import ./fraction { Fraction, decimal_text, whole }
 import ./rules { Rule }
@@ -136,30 +137,22 @@ fn total_of_length(days: [DayForecast], length: Length) -> Tally {
   total(days.flat_map(day => day.outcomes.filter(outcome => outcome.length == length)))
 }
 
-pub fn people_free(blend: Blend, style: Style) -> Text {
-  seen = blend.parts.flat_map(part => part.forecast.days.flat_map(day => day.morning.days_left()))
-  var amounts = Set.of(seen).keys().sorted()
-  var merged: Length? = none
-  if blend.merged_from is some(from) and amounts.any(days => days >= from) {
-    amounts.retain(days => days < from)
-    merged = from
+fn heading(column: Column) -> Text {
+  match column {
+    :exactly(days) => "{days} left"
+    :at_least(days) => "{days}+ left"
+    :total => "Total"
   }
+}
 
+pub fn people_free(blend: Blend, columns: [Column], style: Style) -> Text {
   var rows = List<List<Text>>()
   for today, name in day_names {
-    var people =
-      amounts.map(days => blend.weighted(week => week.days[today].morning.people_with(days)))
-    if merged is some(from) {
-      people.push(blend.weighted(week => week.days[today].morning.people_with_at_least(from)))
-    }
-
-    people.push(blend.weighted(week => week.days[today].morning.people_free()))
+    people = columns.map(column => blend.weighted(week => column.people(week.days[today].morning)))
     rows.push(row(name, people.map(each => style.number(each))))
   }
 
-  var header = row("Day", amounts.map(days => "{days} left"))
-  if merged is some(from) { header.push("{from}+ left") }
-  header.push("Total")
+  header = row("Day", columns.map(column => heading(column)))
   section("Expected people free each morning, by days left", header, rows)
 }
 
