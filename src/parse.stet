@@ -86,23 +86,8 @@ fn Draft.add_line(edit self, content: Str, number: Int) {
   match words {
     [] => {}
     ["block", ..] => @blocks.push(parse_block(words[1..]))
-    ["trips", days, length, _, .., "in", names] => {
-      trips = parse_trips(days, length, words[3..words.size - 2])
-      for name in names.split(',') {
-        edit use =
-          @used.get_or_insert(parse_name(name), Use { first_line: number, days: no_trips() })
-        add_trips(edit use.days, trips) catch e {
-          fail Mistake { message: "{e.message} in {name}" }
-        }
-      }
-    }
-    ["trips", ..] if words.has("in") => {
-      fail Mistake { message: "expected a line such as: trips Mon 3-day 70% 30% in storm,flu" }
-    }
-    ["trips", days, length, _, ..] => add_trips(edit @usual, parse_trips(days, length, words[3..]))
-    ["trips", ..] => fail Mistake { message: "expected a line such as: trips Mon 3-day 70% 30%" }
-    ["scenario", name, chance] => @declare(parse_name(name), chance)
-    ["scenario", ..] => fail Mistake { message: "expected a line such as: scenario storm 20%" }
+    ["trips", ..] => @add_trips_line(words[1..], number)
+    ["scenario", ..] => @add_scenario_line(words[1..])
     [other, ..] => fail expected("block, trips or scenario", other)
   }
 }
@@ -111,12 +96,16 @@ fn expected(what: Str, found: Str) -> Mistake {
   Mistake { message: "expected {what}, but found \"{found}\"" }
 }
 
+fn expected_line(example: Str) -> Mistake {
+  Mistake { message: "expected a line such as: {example}" }
+}
+
 fn parse_block(words: [Str]) -> Block {
   first_trip = words.find("flying") else words.size
   var block = match words[..first_trip] {
     [start, length] => Block(parse_day(start), parse_length(length))
     [start, length, people] => Block(parse_day(start), parse_length(length), parse_people(people))
-    else => fail Mistake { message: "expected a line such as: block Mon 5-day x2" }
+    else => fail expected_line("block Mon 5-day x2")
   }
 
   for trip in words[first_trip..].chunks(3) { add_booking(edit block, trip) }
@@ -124,8 +113,8 @@ fn parse_block(words: [Str]) -> Block {
 }
 
 fn add_booking(edit block: Block, words: [Str]) {
-  ["flying", day_word, length_word] = words
-    else fail Mistake { message: "expected a line such as: block Mon 5-day x2 flying Wed 2-day" }
+  ["flying", day_word, length_word] =
+    words else fail expected_line("block Mon 5-day x2 flying Wed 2-day")
 
   (day, length) = (parse_day(day_word), parse_length(length_word))
   block.book(day, length) catch clash {
@@ -142,8 +131,9 @@ fn parse_people(word: Str) -> Length {
   parse_count(word.strip_prefix("x")) else fail expected("a number of people, such as x2", word)
 }
 
-fn Draft.declare(edit self, name: Str, chance_word: Str) {
-  chance = read_chance(chance_word)
+fn Draft.add_scenario_line(edit self, words: [Str]) {
+  [name_word, chance_word] = words else fail expected_line("scenario storm 20%")
+  (name, chance) = (parse_name(name_word), read_chance(chance_word))
   if chance.top.is_zero() { fail expected("a chance above 0", chance_word) }
   if @declared.has(name) {
     fail Mistake { message: "the scenario \"{name}\" is already declared" }
@@ -161,12 +151,36 @@ fn parse_name(word: Str) -> Str {
   word
 }
 
+fn Draft.add_trips_line(edit self, words: [Str], number: Int) {
+  (before_names, names) = cut_names(words)
+  trips = parse_trips(before_names)
+  listed = names else {
+    add_trips(edit @usual, trips)
+    return
+  }
+
+  for name in listed.split(',') {
+    edit use = @used.get_or_insert(parse_name(name), Use { first_line: number, days: no_trips() })
+    add_trips(edit use.days, trips) catch e { fail Mistake { message: "{e.message} in {name}" } }
+  }
+}
+
+// Cuts an ending such as "in storm,flu" off a trips line, and returns the rest and the names. The
+// days, the length and at least one chance have to come before it.
+fn cut_names(words: [Str]) -> ([Str], Str?) {
+  if not words.has("in") { return (words, none) }
+  [_, _, _, .., "in", names] = words else fail expected_line("trips Mon 3-day 70% 30% in storm,flu")
+  (words[..words.size - 2], names)
+}
+
 // What a trips line says, apart from the scenarios that it's for.
 type Trips { days: List<Day>, demand: Demand }
   // It gives the chance of a trip as well as of none, so neither can be taken for the other.
   claim @demand.odds.weights.size >= 2
 
-fn parse_trips(days: Str, length: Str, chances: [Str]) -> Trips {
+fn parse_trips(words: [Str]) -> Trips {
+  [days, length, _, ..] = words else fail expected_line("trips Mon 3-day 70% 30%")
+  chances = words[2..]
   Trips {
     days: parse_days(days),
     demand: Demand { length: parse_length(length), odds: parse_odds(chances) },
