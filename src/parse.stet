@@ -5,9 +5,13 @@
 //     trips Mon-Fri 3-day 70% 25% 5%
 //     scenario storm 20%
 //     trips Thu-Fri 3-day 10% 40% 50% in storm
+//
+// A `parse_` function fails with a Mistake. An `as_` function returns none, and leaves the message
+// to its caller.
 import big { Nat }
 import system
 import ./block { Block }
+import ./crew { People }
 import ./fraction { Fraction, whole }
 import ./odds { Odds }
 import ./plan { Days, Demand, lengths_in, no_trips }
@@ -30,6 +34,9 @@ type Use { first_line: Int, days: Days }
 
 pub fn parse_plan(text: Str) -> WholePlan {
   var draft = Draft { usual: no_trips() }
+
+  // `lines` drops a byte-order mark at the very start. Any other stays in its line, and is refused
+  // unless it's in a comment.
   for index, line in with_line_feeds(text).lines() {
     content = line.cut('#').0
     draft.add_line(content, index + 1) catch e { fail e.with_code_from(content).on_line(index + 1) }
@@ -127,13 +134,13 @@ fn add_booking(edit block: Block, words: [Str]) {
   }
 }
 
-fn parse_people(word: Str) -> Length {
-  parse_count(word.strip_prefix("x")) else fail expected("a number of people, such as x2", word)
+fn parse_people(word: Str) -> People {
+  as_count(word.strip_prefix("x")) else fail expected("a number of people, such as x2", word)
 }
 
 fn Draft.add_scenario_line(edit self, words: [Str]) {
   [name_word, chance_word] = words else fail expected_line("scenario storm 20%")
-  (name, chance) = (parse_name(name_word), read_chance(chance_word))
+  (name, chance) = (parse_name(name_word), parse_chance(chance_word))
   if chance.top.is_zero() { fail expected("a chance above 0", chance_word) }
   if @declared.has(name) {
     fail Mistake { message: "the scenario \"{name}\" is already declared" }
@@ -219,14 +226,16 @@ fn parse_days(word: Str) -> List<Day> {
 }
 
 fn parse_length(word: Str) -> Length {
-  parse_count(word.strip_suffix("-day")) else fail expected("a length, such as 3-day", word)
+  as_count(word.strip_suffix("-day")) else fail expected("a length, such as 3-day", word)
 }
 
-// Reads a whole number that's at least 1 and fits in 32 bits.
-fn parse_count(digits: Str?) -> Length? { Length.of(try (try digits).parse_digits(10)) }
+// A length or a number of people, as it's written. It has to fit in 32 bits.
+type Count = Int where 1 <= it <= 0xffff_ffff
+
+fn as_count(digits: Str?) -> Count? { Count.of(try (try digits).parse_digits(10)) }
 
 fn parse_odds(words: [Str]) -> Odds {
-  chances = words.map(word => read_chance(word))
+  chances = words.map(word => parse_chance(word))
   odds = Odds(chances) catch e { fail wrong_total("0, 1, 2... trips", e.sum) }
   if odds.weights.size < 2 {
     fail Mistake {
@@ -242,25 +251,25 @@ fn wrong_total(what: Str, sum: Fraction) -> Mistake {
   Mistake { message: "the chances of {what} add up to {sum.exact_chance_text()}, and not to 100%" }
 }
 
-fn read_chance(word: Str) -> Fraction {
-  parse_chance(word) else fail expected("a chance, such as 25%, 0.25 or 1/4", word)
+fn parse_chance(word: Str) -> Fraction {
+  as_chance(word) else fail expected("a chance, such as 25%, 0.25 or 1/4", word)
 }
 
-fn parse_chance(word: Str) -> Fraction? {
+fn as_chance(word: Str) -> Fraction? {
   if word.strip_suffix("%") is some(number) {
-    percent = try parse_decimal(number)
+    percent = try as_decimal(number)
     return Fraction { ..percent, bottom: percent.bottom.mul(whole(100)) }
   }
 
-  (top, some(below)) = word.cut('/') else return parse_decimal(word)
-  bottom = try parse_digits(below)
-  if bottom.is_zero() { none } else { Fraction { top: try parse_digits(top), bottom } }
+  (top, some(below)) = word.cut('/') else return as_decimal(word)
+  bottom = try as_nat(below)
+  if bottom.is_zero() { none } else { Fraction { top: try as_nat(top), bottom } }
 }
 
-fn parse_decimal(word: Str) -> Fraction? {
+fn as_decimal(word: Str) -> Fraction? {
   (units, after_point) = word.cut('.')
   places = after_point else ""
-  Fraction { top: try parse_digits("{units}{places}"), bottom: whole(10).pow(places.size) }
+  Fraction { top: try as_nat("{units}{places}"), bottom: whole(10).pow(places.size) }
 }
 
-fn parse_digits(digits: Str) -> Nat? { Nat.parse_decimal(digits, system.no_limit) }
+fn as_nat(digits: Str) -> Nat? { Nat.parse_decimal(digits, system.no_limit) }

@@ -12,7 +12,7 @@ test "a plan has blocks and trips, in any order, with comments" {
     == Demand { length: 2, odds: Odds([Fraction(1, 2), Fraction(25, 100), Fraction(25, 100)]) }
 }
 
-fn chance(word: Str) -> Text { parse_chance(word)?.exact_text() else "refused" }
+fn chance(word: Str) -> Text { as_chance(word)?.exact_text() else "refused" }
 
 test chance {
   "12.5%" => "1/8"
