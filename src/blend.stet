@@ -3,10 +3,10 @@ import ./forecast { Forecast }
 import ./fraction { Fraction }
 import ./ratio { Ratio }
 import ./rules { Rule }
-import ./whole_plan { WholePlan }
 import ./spread { StateLimit }
 import ./tally { Tally }
 import ./week { Length }
+import ./whole_plan { WholePlan }
 
 // One scenario's chance, and its week if it happens.
 pub data Part { chance: Fraction, forecast: Forecast }
@@ -95,8 +95,8 @@ pub fn Blend.weighted(self, number: fn(Forecast) -> Fraction) -> Fraction {
 
 // Weights the openings, and the covered and uncovered trips.
 pub fn Blend.trips(self, tally: fn(Forecast) -> Tally) -> Tally {
-  claim @adds_up_to(result.opened(), week => tally(week).opened())
-  claim @adds_up_to(result.lost(), week => tally(week).lost())
+  claim @adds_up_to(result.openings_ratio(), week => tally(week).openings_ratio())
+  claim @adds_up_to(result.uncovered_ratio(), week => tally(week).uncovered_ratio())
 
   Tally.sum(@parts.map(part => tally(part.forecast).weighted(part.chance)))
 }

@@ -2,8 +2,8 @@ import ./block { Block }
 import ./forecast { total }
 import ./odds { Odds }
 import ./plan { Days, Demand, no_trips }
-import ./whole_plan { Scenario }
 import ./spread { TooBig, max_states }
+import ./whole_plan { Scenario }
 
 // Up to `most` 2-day trips open on Monday, and each number is as likely as the others.
 fn up_to(most: Size) -> Days {

@@ -1,5 +1,5 @@
 // The people on standby at one moment, counted by the days for which they're still available.
-import ./week { Day, Length, Window, days_in_week }
+import ./week { Day, Length, Window }
 
 pub type People = Int where it >= 1
 
@@ -15,13 +15,13 @@ pub spec fn able(groups: [Group], day: Day, length: Length) -> Int {
   groups.sum(group => if group.window.holds(day, length) { group.people } else { 0 })
 }
 
-pub fn Crew.new(blocks: [Group]) -> Crew {
+pub fn Crew.new(groups: [Group]) -> Crew {
   claim every day: Day, length: Length {
-    able(result.groups, day, length) == able(blocks, day, length)
+    able(result.groups, day, length) == able(groups, day, length)
   }
 
   var crew = Crew {}
-  for block in blocks { crew.add(block) }
+  for group in groups { crew.add(group) }
   crew
 }
 
@@ -46,7 +46,7 @@ fn is_before(a: Window, b: Window) -> Bool {
 
 // Sends one person from the group at `at` on a trip of `length` days that leaves today.
 pub fn Crew.assign(edit self, at: Size, today: Day, length: Length) {
-  // The person is back from any earlier trip, and their block lasts to the end of this one.
+  // The person is back from any earlier trip, and their standby lasts to the end of this one.
   proved require at < @groups.size and @groups[at].window.holds(today, length)
 
   // They can't take another trip until this one is over. Nothing else changes, for them or anyone.

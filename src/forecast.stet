@@ -62,7 +62,7 @@ spec fn history_before(today: Int, plan: Plan, rule: Rule) -> History {
 spec fn Outcome.is_exact(self, past: History, draw: history.Draw) -> Bool {
   covered = past.expected(draw.trip.day, :covered(draw.trip.length, draw.odds))
   @length == draw.trip.length
-    and @tally.opened().equals(Ratio(expected(draw.odds.weights), draw.odds.total.value()))
+    and @tally.openings_ratio().equals(Ratio(expected(draw.odds.weights), draw.odds.total.value()))
     and Ratio(@tally.covered.value(), @tally.scale.value())
       == Ratio(covered.top, covered.bottom * draw.odds.total.value())
 }
@@ -106,16 +106,16 @@ pub fn Forecast.new(plan: Plan, rule: Rule, merged_from: Length?, limit: StateLi
     }
   }
 
-  shortened = plan.shortened(merged_from)
-  crew = Crew(shortened)
-  proof roster.groups_count_their_people(shortened)
+  groups = plan.starting_groups(merged_from)
+  crew = Crew(groups)
+  proof roster.groups_count_their_people(groups)
   proof roster.groups_count_their_people(crew.groups)
   var spread = Spread.certain(crew, limit), days = List<DayForecast>()
   for today, demands in plan.days {
-    invariant spread.follows(counted_before(today, shortened, plan, rule), today - 1)
+    invariant spread.follows(counted_before(today, groups, plan, rule), today - 1)
     invariant every day in 0..today {
       days[day].is_exact(
-        counted_before(day, shortened, plan, rule),
+        counted_before(day, groups, plan, rule),
         day,
         draws_on(day, plan, rule),
         none,
@@ -133,7 +133,7 @@ pub fn Forecast.new(plan: Plan, rule: Rule, merged_from: Length?, limit: StateLi
       merged_from,
     )
   } by {
-    shortening_keeps_exact(days[today], plan, shortened, rule, today, merged_from)
+    grouping_keeps_exact(days[today], plan, groups, rule, today, merged_from)
   }
 
   Forecast { rule, days }
@@ -226,25 +226,25 @@ fn play_day(edit spread: Spread, rule: Rule, today: Day, demands: [Demand]) -> D
   }
 }
 
-pub spec fn opened_in(outcomes: [Outcome]) -> Ratio {
-  Ratio.sum(outcomes.map(outcome => outcome.tally.opened()))
+pub spec fn openings_in(outcomes: [Outcome]) -> Ratio {
+  Ratio.sum(outcomes.map(outcome => outcome.tally.openings_ratio()))
 }
 
-pub spec fn lost_in(outcomes: [Outcome]) -> Ratio {
-  Ratio.sum(outcomes.map(outcome => outcome.tally.lost()))
+pub spec fn uncovered_in(outcomes: [Outcome]) -> Ratio {
+  Ratio.sum(outcomes.map(outcome => outcome.tally.uncovered_ratio()))
 }
 
 pub fn total(outcomes: [Outcome]) -> Tally {
-  claim result.opened().equals(opened_in(outcomes))
-  claim result.lost().equals(lost_in(outcomes))
+  claim result.openings_ratio().equals(openings_in(outcomes))
+  claim result.uncovered_ratio().equals(uncovered_in(outcomes))
 
   Tally.sum(outcomes.map(outcome => outcome.tally))
 }
 
 pub fn Forecast.outcomes(self) -> List<Outcome> {
   // The week's trips add up to the same as its days' do.
-  claim opened_in(result) == Ratio.sum(@days.map(day => opened_in(day.outcomes)))
-  claim lost_in(result) == Ratio.sum(@days.map(day => lost_in(day.outcomes)))
+  claim openings_in(result) == Ratio.sum(@days.map(day => openings_in(day.outcomes)))
+  claim uncovered_in(result) == Ratio.sum(@days.map(day => uncovered_in(day.outcomes)))
 
   proof days_add_up(@days)
   @days.flat_map(day => day.outcomes)
@@ -252,29 +252,29 @@ pub fn Forecast.outcomes(self) -> List<Outcome> {
 
 // Returns the expected number of uncovered trips in the week.
 pub fn Forecast.uncovered(self) -> Fraction {
-  claim result.value().equals(Ratio.sum(@days.map(day => lost_in(day.outcomes))))
+  claim result.value().equals(Ratio.sum(@days.map(day => uncovered_in(day.outcomes))))
 
   total(@outcomes()).expected_uncovered()
 }
 
-spec fn Outcome.days_lost(self) -> Ratio {
-  Ratio(@tally.lost().top * @length, @tally.lost().bottom)
+spec fn Outcome.uncovered_days(self) -> Ratio {
+  Ratio(@tally.uncovered_ratio().top * @length, @tally.uncovered_ratio().bottom)
 }
 
 // Returns the expected total length of the week's uncovered trips.
 pub fn Forecast.uncovered_days(self) -> Fraction {
-  claim result.value().equals(Ratio.sum(@outcomes().map(outcome => outcome.days_lost())))
+  claim result.value().equals(Ratio.sum(@outcomes().map(outcome => outcome.uncovered_days())))
 
   outcomes = @outcomes()
   var sum = Fraction(0)
   for done, outcome in outcomes {
-    invariant sum.value().equals(Ratio.sum(outcomes[..done].map(each => each.days_lost())))
+    invariant sum.value().equals(Ratio.sum(outcomes[..done].map(each => each.uncovered_days())))
 
     spec before = sum
     sum = sum.add(outcome.tally.expected_uncovered().times(outcome.length))
     proof sum_goes_on(
-      outcomes[..done].map(each => each.days_lost()),
-      outcome.days_lost(),
+      outcomes[..done].map(each => each.uncovered_days()),
+      outcome.uncovered_days(),
       before.value(),
       sum.value(),
     )

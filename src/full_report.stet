@@ -5,9 +5,9 @@ import ./by_start { compare_starts }
 import ./columns { columns_for }
 import ./report { Style }
 import ./rules { Rule }
-import ./whole_plan { WholePlan }
 import ./spread { StateLimit }
 import ./week { Length }
+import ./whole_plan { WholePlan }
 
 // The report is on the rule that was named, or else on the best.
 spec fn is_reported(forecast: Blend, plan: WholePlan, rule: Rule?, limit: StateLimit) -> Bool {

@@ -84,17 +84,17 @@ pub spec fn weigh(people: [Person], rule: Rule, question: Question) -> Int {
   weigh_openings(people, rule, draw, draw.odds.weights.size, later)
 }
 
-// The same for one draw and then those of `later`, over the ways in which fewer than `limit` open.
+// The same for one draw and then those of `later`, over each number of openings below `fewer_than`.
 pub spec fn weigh_openings(
   people: [Person],
   rule: Rule,
   draw: Draw,
-  limit: Int,
+  fewer_than: Int,
   later: Question,
 ) -> Int {
-  decreases (later.draws.size, max(limit, 0) + 1)
+  decreases (later.draws.size, max(fewer_than, 0) + 1)
 
-  opened = limit - 1
+  opened = fewer_than - 1
   weight = draw.odds.weights.get(opened) else return 0
   is_spoiled =
     opened > takers(people, draw.trip.day, draw.trip.length) and later.is_spoiled_on(draw.trip.day)

@@ -70,11 +70,11 @@ pub fn add_up(weights: [Nat]) -> Nat {
   sum
 }
 
-// The expected number of openings, times `total`, if no more than `limit` are counted in a day.
-pub spec fn expected_up_to(weights: [Nat], limit: Int) -> Int {
+// The expected number of openings, times `total`, if no more than `room` are counted in a day.
+pub spec fn expected_up_to(weights: [Nat], room: Int) -> Int {
   last = weights.last() else return 0
   opened = weights.size - 1
-  expected_up_to(weights[..opened], limit) + last.value() * min(opened, limit)
+  expected_up_to(weights[..opened], room) + last.value() * min(opened, room)
 }
 
 // The expected number of openings, times `total`.

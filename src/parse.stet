@@ -15,8 +15,8 @@ import ./crew { People }
 import ./fraction { Fraction, whole }
 import ./odds { Odds }
 import ./plan { Days, Demand, lengths_in, no_trips }
-import ./whole_plan { Scenario, WholePlan }
 import ./week { Day, Length, day_named, day_names }
+import ./whole_plan { Scenario, WholePlan }
 
 // What's wrong with a plan, in words for the scheduler.
 pub data Mistake { message: Text }

@@ -42,8 +42,9 @@ pub spec fn Plan.can_merge(self, merged_from: Length?) -> Bool {
   if merged_from is some(from) { @has_trips_up_to(from - 1) } else { true }
 }
 
-// Returns the stretches of standby, each cut off where it would leave `merged_from` days on Sunday.
-pub fn Plan.shortened(self, merged_from: Length?) -> List<Group> {
+// Returns the groups that the crew starts from. Booked trips are cut out of the blocks, and each
+// stretch of standby is cut off where it would leave `merged_from` days on Sunday.
+pub fn Plan.starting_groups(self, merged_from: Length?) -> List<Group> {
   claim if merged_from is some(from) {
     every group in result { group.window.end < days_in_week + from }
   }

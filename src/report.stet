@@ -7,9 +7,9 @@ import ./columns { Column }
 import ./forecast { DayForecast, Forecast, total }
 import ./fraction { Fraction, decimal_text, whole }
 import ./rules { Rule }
-import ./whole_plan { Scenario }
 import ./tally { Tally }
 import ./week { Day, Length, day_names, days_in_week }
+import ./whole_plan { Scenario }
 
 pub type Style = rounded | exact
 

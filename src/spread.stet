@@ -10,7 +10,7 @@ import ./history {
 import ./morning { Headcount, Morning }
 import ./odds { Odds, expected, expected_up_to, sum_of }
 import ./ratio { Ratio }
-import ./roster { Trip, are_alike, people_of, takers }
+import ./roster { are_alike, people_of, takers }
 import ./rules { Rule }
 import ./tally { Tally, covered_by }
 import ./week { Day, Length }

@@ -56,12 +56,12 @@ pub fn Tally.new(odds: Odds, by_room: [Nat]) -> Tally {
   }
 }
 
-pub spec fn Tally.opened(self) -> Ratio { Ratio(@openings.value(), @scale.value()) }
-pub spec fn Tally.lost(self) -> Ratio { Ratio(@uncovered.value(), @scale.value()) }
+pub spec fn Tally.openings_ratio(self) -> Ratio { Ratio(@openings.value(), @scale.value()) }
+pub spec fn Tally.uncovered_ratio(self) -> Ratio { Ratio(@uncovered.value(), @scale.value()) }
 
 pub fn Tally.add(self, other: Tally) -> Tally {
-  claim result.opened().equals(@opened().plus(other.opened()))
-  claim result.lost().equals(@lost().plus(other.lost()))
+  claim result.openings_ratio().equals(@openings_ratio().plus(other.openings_ratio()))
+  claim result.uncovered_ratio().equals(@uncovered_ratio().plus(other.uncovered_ratio()))
 
   (ours, theirs) = common_factors(@scale, other.scale)
   Tally {
@@ -73,32 +73,34 @@ pub fn Tally.add(self, other: Tally) -> Tally {
 }
 
 pub fn Tally.sum(tallies: [Tally]) -> Tally {
-  claim result.opened().equals(Ratio.sum(tallies.map(tally => tally.opened())))
-  claim result.lost().equals(Ratio.sum(tallies.map(tally => tally.lost())))
+  claim result.openings_ratio().equals(Ratio.sum(tallies.map(tally => tally.openings_ratio())))
+  claim result.uncovered_ratio().equals(Ratio.sum(tallies.map(tally => tally.uncovered_ratio())))
 
   var sum = Tally.empty()
   for done, tally in tallies {
     // The sum has the openings of the tallies so far.
-    invariant sum.opened().equals(Ratio.sum(tallies[..done].map(each => each.opened())))
+    invariant sum.openings_ratio()
+      .equals(Ratio.sum(tallies[..done].map(each => each.openings_ratio())))
 
     // The same goes for the uncovered trips.
-    invariant sum.lost().equals(Ratio.sum(tallies[..done].map(each => each.lost())))
+    invariant sum.uncovered_ratio()
+      .equals(Ratio.sum(tallies[..done].map(each => each.uncovered_ratio())))
 
     spec before = sum
     sum = sum.add(tally)
     proof sum_goes_on(
-      tallies[..done].map(each => each.opened()),
-      tally.opened(),
-      before.opened(),
-      sum.opened(),
+      tallies[..done].map(each => each.openings_ratio()),
+      tally.openings_ratio(),
+      before.openings_ratio(),
+      sum.openings_ratio(),
     )
 
     // And the same step keeps that true.
     proof sum_goes_on(
-      tallies[..done].map(each => each.lost()),
-      tally.lost(),
-      before.lost(),
-      sum.lost(),
+      tallies[..done].map(each => each.uncovered_ratio()),
+      tally.uncovered_ratio(),
+      before.uncovered_ratio(),
+      sum.uncovered_ratio(),
     )
   }
 
@@ -107,8 +109,8 @@ pub fn Tally.sum(tallies: [Tally]) -> Tally {
 
 // Returns what these trips count for, if they're in a scenario that has this chance.
 pub fn Tally.weighted(self, chance: Fraction) -> Tally {
-  claim result.opened() == chance.value().times(@opened())
-  claim result.lost() == chance.value().times(@lost())
+  claim result.openings_ratio() == chance.value().times(@openings_ratio())
+  claim result.uncovered_ratio() == chance.value().times(@uncovered_ratio())
 
   Tally {
     openings: @openings.mul(chance.top),
@@ -119,19 +121,19 @@ pub fn Tally.weighted(self, chance: Fraction) -> Tally {
 }
 
 pub fn Tally.expected_openings(self) -> Fraction {
-  claim result.value() == @opened()
+  claim result.value() == @openings_ratio()
 
   Fraction { top: @openings, bottom: @scale }
 }
 
 pub fn Tally.expected_uncovered(self) -> Fraction {
-  claim result.value() == @lost()
+  claim result.value() == @uncovered_ratio()
 
   Fraction { top: @uncovered, bottom: @scale }
 }
 
 pub fn Tally.expected_covered(self) -> Fraction {
-  claim result.value().plus(@lost()).equals(@opened())
+  claim result.value().plus(@uncovered_ratio()).equals(@openings_ratio())
 
   Fraction { top: @covered, bottom: @scale }
 }

@@ -1,5 +1,5 @@
 // How the command refuses a plan or an option. src/parse.tests has the rest of the messages.
-import server/scenarios { CommandResult, run_command, write_file }
+import server/scenarios { run_command, write_file }
 import /src/main { refusal, with_tool }
 import ./plans { calm_or_charter, calm_or_storm, two_people, usual_two_day_trips }
 

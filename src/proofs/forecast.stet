@@ -2,22 +2,22 @@
 part of forecast
 
 proof fn days_add_up(days: [DayForecast]) {
-  claim opened_in(days.flat_map(day => day.outcomes))
-    == Ratio.sum(days.map(day => opened_in(day.outcomes)))
-  claim lost_in(days.flat_map(day => day.outcomes))
-    == Ratio.sum(days.map(day => lost_in(day.outcomes)))
+  claim openings_in(days.flat_map(day => day.outcomes))
+    == Ratio.sum(days.map(day => openings_in(day.outcomes)))
+  claim uncovered_in(days.flat_map(day => day.outcomes))
+    == Ratio.sum(days.map(day => uncovered_in(day.outcomes)))
 
   if days.last() is some(last) {
     earlier = days[..days.size - 1].flat_map(day => day.outcomes)
     days_add_up(days[..days.size - 1])
     prove days.flat_map(day => day.outcomes) == earlier + last.outcomes
     sums_join(
-      earlier.map(outcome => outcome.tally.opened()),
-      last.outcomes.map(outcome => outcome.tally.opened()),
+      earlier.map(outcome => outcome.tally.openings_ratio()),
+      last.outcomes.map(outcome => outcome.tally.openings_ratio()),
     )
     sums_join(
-      earlier.map(outcome => outcome.tally.lost()),
-      last.outcomes.map(outcome => outcome.tally.lost()),
+      earlier.map(outcome => outcome.tally.uncovered_ratio()),
+      last.outcomes.map(outcome => outcome.tally.uncovered_ratio()),
     )
   }
 }
@@ -105,27 +105,25 @@ spec fn counted_before(today: Int, groups: [Group], plan: Plan, rule: Rule) -> H
 }
 
 // Whether the groups differ from the plan only in days that come after `from` days from Sunday.
-spec fn is_shortened(plan: Plan, shortened: [Group], from: Int) -> Bool {
+spec fn is_grouped_as(plan: Plan, groups: [Group], from: Int) -> Bool {
   plan.has_trips_up_to(from - 1) and every day: Day, length: Length {
     if day + length < days_in_week + from {
-      able(shortened, day, length) == free_for(plan.blocks.value, day, length)
+      able(groups, day, length) == free_for(plan.blocks.value, day, length)
     }
   }
 }
 
-proof fn shortening_keeps_answer(
+proof fn grouping_keeps_answer(
   plan: Plan,
-  shortened: [Group],
+  groups: [Group],
   rule: Rule,
   today: Day,
   from: Int,
   draws: [history.Draw],
   subject: Subject,
 ) {
-  require is_shortened(plan, shortened, from),
-    are_short(draws, today, from),
-    subject.reach() <= from
-  claim counted_before(today, shortened, plan, rule).then(draws).expected(today, subject)
+  require is_grouped_as(plan, groups, from), are_short(draws, today, from), subject.reach() <= from
+  claim counted_before(today, groups, plan, rule).then(draws).expected(today, subject)
     == history_before(today, plan, rule).then(draws).expected(today, subject)
 
   now = Question { draws: [], day: today, subject }
@@ -134,9 +132,9 @@ proof fn shortening_keeps_answer(
   history_comes_first(plan, rule, today, from, now.after(draws))
   same_days_same_history(plan, plan, rule, today)
   roster.blocks_count_their_people(plan.blocks.value)
-  roster.groups_count_their_people(shortened)
+  roster.groups_count_their_people(groups)
   history.alike_until_weigh_the_same(
-    people_of(shortened),
+    people_of(groups),
     people_in(plan.blocks.value),
     rule,
     0,
@@ -145,10 +143,10 @@ proof fn shortening_keeps_answer(
   )
 }
 
-proof fn shortening_keeps_exact(
+proof fn grouping_keeps_exact(
   day: DayForecast,
   plan: Plan,
-  shortened: [Group],
+  groups: [Group],
   rule: Rule,
   today: Day,
   merged_from: Length?,
@@ -158,8 +156,8 @@ proof fn shortening_keeps_exact(
   spec past = history_before(today, plan, rule)
   spec draws = draws_on(today, plan, rule)
 
-  require is_shortened(plan, shortened, from)
-  require day.is_exact(counted_before(today, shortened, plan, rule), today, draws, none)
+  require is_grouped_as(plan, groups, from)
+  require day.is_exact(counted_before(today, groups, plan, rule), today, draws, none)
 
   claim day.is_exact(past, today, draws, merged_from)
 
@@ -169,14 +167,14 @@ proof fn shortening_keeps_exact(
       day.morning.expected(headcount) == past.expected(today, :free(headcount))
     }
   } by {
-    shortening_keeps_answer(plan, shortened, rule, today, from, [], :free(headcount))
+    grouping_keeps_answer(plan, groups, rule, today, from, [], :free(headcount))
   }
 
   prove every at, draw in draws { day.outcomes[at].is_exact(past.then(draws[..at]), draw) } by {
     subject = Subject.covered(draw.trip.length, draw.odds)
-    shortening_keeps_answer(plan, shortened, rule, today, from, draws[..at], subject)
+    grouping_keeps_answer(plan, groups, rule, today, from, draws[..at], subject)
   }
 
-  shortening_keeps_answer(plan, shortened, rule, today, from, draws, :clear_today)
-  shortening_keeps_answer(plan, shortened, rule, today, from, draws, :clear_week)
+  grouping_keeps_answer(plan, groups, rule, today, from, draws, :clear_today)
+  grouping_keeps_answer(plan, groups, rule, today, from, draws, :clear_week)
 }

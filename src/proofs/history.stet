@@ -69,22 +69,23 @@ proof fn alike_weigh_openings_the_same(
   b: [Person],
   rule: Rule,
   draw: Draw,
-  limit: Int,
+  fewer_than: Int,
   end: Int,
   later: Question,
 ) {
   require are_alike_until(a, b, draw.trip.day, end), draw.trip.day + draw.trip.length < end
   require later.is_from(draw.trip.day), later.is_until(end)
-  claim weigh_openings(a, rule, draw, limit, later) == weigh_openings(b, rule, draw, limit, later)
-  decreases (later.draws.size, max(limit, 0) + 1)
+  claim weigh_openings(a, rule, draw, fewer_than, later)
+    == weigh_openings(b, rule, draw, fewer_than, later)
+  decreases (later.draws.size, max(fewer_than, 0) + 1)
 
-  if limit > 0 {
+  if fewer_than > 0 {
     trip = draw.trip
-    alike_weigh_openings_the_same(a, b, rule, draw, limit - 1, end, later)
-    giving_all_keeps_alike(a, b, rule, trip, limit - 1, end)
+    alike_weigh_openings_the_same(a, b, rule, draw, fewer_than - 1, end, later)
+    giving_all_keeps_alike(a, b, rule, trip, fewer_than - 1, end)
     alike_until_weigh_the_same(
-      give_all(a, rule, trip, limit - 1),
-      give_all(b, rule, trip, limit - 1),
+      give_all(a, rule, trip, fewer_than - 1),
+      give_all(b, rule, trip, fewer_than - 1),
       rule,
       trip.day,
       end,
