@@ -34,13 +34,10 @@ These are the ones that neither SPEC.md nor README.md gives.
   in the next week. It's for one person, and starts on one of those seven days.
 
 **The report**
-- "Best" means the fewest expected uncovered trips in the week, whatever their lengths.
-- All that tie exactly are marked "best", and the first is the one that's picked. If no start leaves
-  fewer trips uncovered than having no extra block, none is recommended. A gain that's too small to
-  show in four places is still recommended, as a fall "by less than 0.0001".
-- The longest trip is the greatest length that any trips line names, even one whose trips never open.
-  The extra block is as long as that or as the longest block, whichever is longer, unless `--extra`
-  says otherwise.
+- All that tie exactly are marked "best", and the first is the one that's picked. A gain that's
+  too small to show in four places is still recommended, as a fall "by less than 0.0001".
+- The longest trip, which the columns and the extra block's default length go by, is the greatest length
+  that any trips line names, even one whose trips never open.
 - A column such as `5+ left` comes just before Total, and appears only if somebody can be in it, in a
   scenario that's reported. `--extra` has no say in who is counted together.
 - Numbers are rounded to four places, and a half goes up. A column may miss its total in the last place.

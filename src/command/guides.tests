@@ -3,10 +3,27 @@ import server/scenarios { run_command, write_file }
 import /src/main { refusal, section_of, with_tool }
 import ./whole_reports { expect_report }
 
+const readme: [u8] = embed "../../README.md"
+const three_people: [u8] = embed "../../examples/three-people.txt"
 const small_base: [u8] = embed "../../examples/small-base.txt"
 const stormy_base: [u8] = embed "../../examples/storm.txt"
 
-test "the README's example" with scenarios {
+// Whether the README shows this text as a whole indented block.
+fn is_in_readme(text: Str) -> Bool {
+  indented = text.lines().map(line => if line.is_empty() { "" } else { "    {line}" })
+  readme.contains("\n\n{indented.join("\n")}\n\n")
+}
+
+test "the README's first plan gets the report that it shows" with scenarios {
+  expect is_in_readme(three_people.utf8_lossy())
+  with_tool(() => {
+    write_file("plan", three_people)
+    outcome = run_command("plan")
+    expect outcome.exit_code == 0 and is_in_readme(outcome.stdout)
+  })
+}
+
+test "the larger example is answered" with scenarios {
   with_tool(() => {
     write_file("base", small_base)
     report = run_command("base").stdout
